@@ -1,0 +1,138 @@
+// Divides a book's sheets into volumes that the binder can take.
+import ./sheets { Sheet }
+
+pub type Millimeters = Decimal(3)
+
+// Ten meters is beyond any binder, and keeps a sum of thicknesses from overflowing.
+pub type Thickness = Millimeters where 0 <= it <= 10_000
+
+// `foldout` is a foldout's thickness once it's folded, and `cover` is that of both boards.
+pub data Thicknesses { sheet: Thickness, foldout: Thickness, cover: Thickness, max: Thickness }
+
+// Sheets that follow one another: a chapter, or the contents of a volume.
+pub data Block { sheets: List<Sheet> }
+
+// `thickness` is what a volume of just this chapter would measure.
+pub data ChapterTooThick { first_page: Int, last_page: Int, thickness: Millimeters, max: Thickness }
+
+pub ChapterTooThick is Shown {
+  fn text(self) -> Text {
+    "pages {@first_page}-{@last_page} have no chapter break, and would make a volume "
+      + "{@thickness} mm thick, but the binder's maximum is {@max} mm"
+  }
+}
+
+pub fn Block.first_page(self) -> Int {
+  require not @sheets.is_empty()
+
+  @sheets[0].front.number
+}
+
+pub fn Block.last_page(self) -> Int {
+  require not @sheets.is_empty()
+
+  last = @sheets[@sheets.size - 1]
+  (last.back else last.front).number
+}
+
+fn Block.paper_thickness(self, sizes: Thicknesses) -> Millimeters {
+  @sheets.sum(sheet => if sheet.is_foldout() { sizes.foldout } else { sizes.sheet })
+}
+
+// The thickness of these sheets in their cover.
+pub fn Block.bound_thickness(self, sizes: Thicknesses) -> Millimeters {
+  claim result.units == microns(@sheets, sizes)
+
+  sizes.cover + @paper_thickness(sizes)
+}
+
+// Returns the fewest volumes that hold the sheets, divided only between chapters.
+pub fn divide(sheets: [Sheet], sizes: Thicknesses) -> List<Block> {
+  claim if succeeds { sheets_in(result) == sheets and breaks_at_chapters(result) }
+  claim if succeeds {
+    every volume in result { microns(volume.sheets, sizes) <= sizes.max.units }
+  }
+
+  chapters = split_at_chapters(sheets)
+  if chapters.first_where(chapter => chapter.bound_thickness(sizes) > sizes.max) is some(chapter) {
+    fail ChapterTooThick {
+      first_page: chapter.first_page(),
+      last_page: chapter.last_page(),
+      thickness: chapter.bound_thickness(sizes),
+      max: sizes.max,
+    }
+  }
+
+  fill(chapters, sizes, sizes.max)
+}
+
+// Any sheets before the first chapter are a block of their own.
+fn split_at_chapters(sheets: [Sheet]) -> List<Block> {
+  claim sheets_in(result) == sheets and breaks_at_chapters(result)
+
+  var chapters = List<Block>(), start = 0
+  for end in 1..=sheets.size {
+    invariant 0 <= start < end and sheets_in(chapters) == sheets[..start]
+    invariant breaks_at_chapters(chapters)
+    invariant chapters.is_empty() or start == sheets.size or sheets[start].front.starts_chapter
+
+    if end == sheets.size or sheets[end].front.starts_chapter {
+      chapters.push(Block { sheets: copy sheets[start..end] })
+      start = end
+    }
+  }
+
+  chapters
+}
+
+// Puts as many chapters in each volume as fit within `limit`, which makes the fewest volumes.
+fn fill(chapters: [Block], sizes: Thicknesses, limit: Millimeters) -> List<Block> {
+  proved require breaks_at_chapters(chapters)
+  proved require every chapter in chapters { microns(chapter.sheets, sizes) <= limit.units }
+  claim sheets_in(result) == sheets_in(chapters) and breaks_at_chapters(result)
+  claim every volume in result { microns(volume.sheets, sizes) <= limit.units }
+
+  var volumes = List<Block>()
+  var current = Block { sheets: [] }, thickness: Millimeters = sizes.cover
+  for at, chapter in chapters {
+    invariant sheets_in(volumes) + current.sheets == sheets_in(chapters[..at])
+    invariant thickness.units == microns(current.sheets, sizes)
+    invariant if at == 0 {
+      volumes.is_empty() and current.sheets.is_empty()
+    } else {
+      breaks_at_chapters(volumes + [current]) and thickness <= limit
+    }
+
+    invariant every volume in volumes { microns(volume.sheets, sizes) <= limit.units }
+
+    added = chapter.paper_thickness(sizes)
+    if thickness + added > limit {
+      volumes.push(replace(edit current, Block { sheets: [] }))
+      thickness = sizes.cover
+    }
+
+    current.sheets.extend(chapter.sheets)
+    thickness += added
+  }
+
+  if not current.sheets.is_empty() { volumes.push(current) }
+  volumes
+}
+
+pub spec fn sheets_in(blocks: [Block]) -> [Sheet] { blocks.flat_map(block => block.sheets) }
+
+// No block is empty, and each one after the first opens with a chapter.
+pub spec fn breaks_at_chapters(blocks: [Block]) -> Bool {
+  every i in 0..blocks.size {
+    blocks[i].sheets.size > 0 and (i == 0 or blocks[i].sheets[0].front.starts_chapter)
+  }
+}
+
+// The thickness of a volume of these sheets, in thousandths of a millimeter.
+pub spec fn microns(sheets: [Sheet], sizes: Thicknesses) -> Int {
+  sizes.cover.units + sheets.sum(sheet => if sheet.front.is_foldout {
+    sizes.foldout.units
+  } else {
+    sizes.sheet.units
+  })
+}
