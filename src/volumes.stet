@@ -46,12 +46,16 @@ pub fn Block.bound_thickness(self, sizes: Thicknesses) -> Millimeters {
   sizes.cover + @paper_thickness(sizes)
 }
 
-// Returns the fewest volumes that hold the sheets, divided only between chapters.
+// Returns the fewest volumes that hold the sheets, divided only between chapters. Of such
+// divisions, it picks one whose thickest volume is as thin as it can be.
 pub fn divide(sheets: [Sheet], sizes: Thicknesses) -> List<Block> {
   claim if succeeds { sheets_in(result) == sheets and breaks_at_chapters(result) }
   claim if succeeds {
     every volume in result { microns(volume.sheets, sizes) <= sizes.max.units }
   }
+
+  claim fails
+    == any chapter in split_at_chapters(sheets) { microns(chapter.sheets, sizes) > sizes.max.units }
 
   chapters = split_at_chapters(sheets)
   if chapters.first_where(chapter => chapter.bound_thickness(sizes) > sizes.max) is some(chapter) {
@@ -63,17 +67,52 @@ pub fn divide(sheets: [Sheet], sizes: Thicknesses) -> List<Block> {
     }
   }
 
-  fill(chapters, sizes, sizes.max)
+  // Filling to the maximum could leave just the bibliography for the last volume. So search for
+  // the lowest limit that needs no more volumes than the maximum does.
+  var best = fill(chapters, sizes, sizes.max)
+  var low = 0, high = sizes.max.units
+  while low < high {
+    invariant 0 <= low <= high <= sizes.max.units
+    invariant sheets_in(best) == sheets and breaks_at_chapters(best)
+    invariant every volume in best { microns(volume.sheets, sizes) <= sizes.max.units }
+
+    middle = (low + high) / 2
+    if fill_if_within(chapters, sizes, Millimeters.units(middle), best.size) is some(volumes) {
+      best = volumes
+      high = middle
+    } else {
+      low = middle + 1
+    }
+  }
+
+  best
+}
+
+// Returns none if the chapters can't go in `max_volumes` volumes, each within `limit`.
+fn fill_if_within(
+  chapters: [Block],
+  sizes: Thicknesses,
+  limit: Millimeters,
+  max_volumes: Int,
+) -> List<Block>? {
+  proved require breaks_at_chapters(chapters)
+
+  if chapters.any(chapter => chapter.bound_thickness(sizes) > limit) { return none }
+  volumes = fill(chapters, sizes, limit)
+  if volumes.size <= max_volumes { volumes } else { none }
 }
 
 // Any sheets before the first chapter are a block of their own.
 fn split_at_chapters(sheets: [Sheet]) -> List<Block> {
   claim sheets_in(result) == sheets and breaks_at_chapters(result)
+  claim every chapter in result { is_unbroken(chapter.sheets) }
 
   var chapters = List<Block>(), start = 0
   for end in 1..=sheets.size {
     invariant 0 <= start < end and sheets_in(chapters) == sheets[..start]
     invariant breaks_at_chapters(chapters)
+    invariant every chapter in chapters { is_unbroken(chapter.sheets) }
+    invariant every i in start + 1..end { not sheets[i].front.starts_chapter }
     invariant chapters.is_empty() or start == sheets.size or sheets[start].front.starts_chapter
 
     if end == sheets.size or sheets[end].front.starts_chapter {
@@ -126,6 +165,10 @@ pub spec fn breaks_at_chapters(blocks: [Block]) -> Bool {
   every i in 0..blocks.size {
     blocks[i].sheets.size > 0 and (i == 0 or blocks[i].sheets[0].front.starts_chapter)
   }
+}
+
+spec fn is_unbroken(sheets: [Sheet]) -> Bool {
+  every i in 1..sheets.size { not sheets[i].front.starts_chapter }
 }
 
 // The thickness of a volume of these sheets, in thousandths of a millimeter.

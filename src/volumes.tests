@@ -25,6 +25,10 @@ test "front matter can be divided from the first chapter" {
   expect division("1-6\n7-26 chapter") == "1-6 7-26"
 }
 
+test "the volumes are as even as the chapters allow" {
+  expect division("1-12 chapter\n13-20 chapter\n21-22 chapter") == "1-12 13-22"
+}
+
 test "a chapter that's too thick by itself is refused" {
   expect division("1-2\n3-23 chapter\n24 chapter") fails ChapterTooThick {
     first_page: 3,
@@ -50,9 +54,10 @@ fn sheets_of(outline: Outline) -> List<Sheet> {
   book
 }
 
-// Tries every choice of chapter breaks, and returns the fewest volumes that `binder` can take.
-fn best_by_search(outline: Outline) -> Int? {
-  var fitting = List<Int>()
+// Tries every choice of chapter breaks, and returns the fewest volumes that `binder` can take, with
+// the least that the thickest of them can measure.
+fn best_by_search(outline: Outline) -> (Int, Int)? {
+  var fitting = List<(Int, Int)>()
   for breaks in 0..1 << (outline.size - 1) {
     var volumes: List<Int> = [2000]
     for i, (plain, foldouts) in outline {
@@ -60,7 +65,9 @@ fn best_by_search(outline: Outline) -> Int? {
       volumes[volumes.size - 1] += 100 * plain + 300 * foldouts
     }
 
-    if volumes.all(volume => volume <= 3000) { fitting.push(volumes.size) }
+    if volumes.max() is some(thickest) and thickest <= 3000 {
+      fitting.push((volumes.size, thickest))
+    }
   }
 
   fitting.min()
@@ -68,8 +75,10 @@ fn best_by_search(outline: Outline) -> Int? {
 
 test "matches a search of every division" (outline: Outline) {
   book = sheets_of(outline)
-  if best_by_search(outline) is some(best) {
-    expect divide(book, binder).size == best
+  if best_by_search(outline) is some((count, thickest)) {
+    volumes = divide(book, binder)
+    expect volumes.size == count
+    expect volumes.map(volume => volume.bound_thickness(binder).units).max() == thickest
   } else {
     expect divide(book, binder) fails ChapterTooThick { .. }
   }
