@@ -1,0 +1,43 @@
+// A bindery's prices and thicknesses, and the JSON that lists them.
+import json { Json }
+import ./money { Price }
+import ./volumes { Thickness }
+
+// Paper of no thickness would let any book through the binder's limit.
+pub type PaperThickness = Thickness where it > 0, "must be more than 0"
+
+// The prices are for one sheet, whether it's printed on one side or on both.
+pub data Paper { thickness_mm: PaperThickness, black: Price, color: Price }
+
+// The thickness is that of both boards, and the price is for covering and binding one volume.
+pub data Cover { thickness_mm: Thickness, price: Price }
+
+pub data Bindery {
+  max_thickness_mm: Thickness,
+  papers: Map<Text, Paper>,
+  foldout: Paper,  // Its thickness is measured folded.
+  covers: Map<Text, Cover>,
+}
+
+pub Bindery is Json
+
+// An unknown field is refused, since skipping a misspelled one would change the quote unnoticed.
+pub fn parse(text: Str) -> Bindery { json.decode_strict<Bindery>(text) }
+
+// `kind` is what was asked for, such as "paper".
+pub data NotOffered { kind: Text, name: Text, offered: List<Text> }
+
+pub NotOffered is Shown {
+  fn text(self) -> Text {
+    choices = if @offered.is_empty() { "none" } else { @offered.join(", ") }
+    "the bindery has no {@kind} named \"{@name}\" (it offers {choices})"
+  }
+}
+
+pub fn Bindery.paper(self, name: Str) -> Paper {
+  @papers.get(name) else fail NotOffered { kind: "paper", name, offered: @papers.keys() }
+}
+
+pub fn Bindery.cover(self, name: Str) -> Cover {
+  @covers.get(name) else fail NotOffered { kind: "cover", name, offered: @covers.keys() }
+}

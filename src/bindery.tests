@@ -1,0 +1,38 @@
+const example: [u8] = embed "../example/bindery.json"
+
+// Reads the example with one piece of it replaced.
+fn parse_with(piece: Str, replacement: Str) -> Bindery {
+  parse(example.utf8_lossy().replace(piece, replacement))
+}
+
+test "papers and covers are found by name" {
+  bindery = parse(example.utf8_lossy())
+  expect bindery.paper("cotton") == Paper { thickness_mm: 0.16, black: 0.30, color: 1.10 }
+  expect bindery.cover("card") == Cover { thickness_mm: 0.8, price: 9.50 }
+  expect bindery.paper("silk") fails NotOffered {
+    kind: "paper",
+    name: "silk",
+    offered: ["bond", "cotton"],
+  }
+
+  expect bindery.cover("bond") fails NotOffered { kind: "cover", .. }
+}
+
+test "a price is refused if it's negative or has part of a cent" {
+  expect parse_with("0.12", each("-0.12", "0.125")) fails json.Error {
+    path: "papers.bond.black",
+    ..,
+  }
+}
+
+test "a thickness is refused if it's impossible or would have to be rounded" {
+  expect parse_with("0.45", each("0", "-1", "10001", "0.4505")) fails json.Error {
+    path: "foldout.thickness_mm",
+    ..,
+  }
+}
+
+test "a misspelled field or a repeated name is refused" {
+  expect parse_with(`"price": 38`, `"price": 38, "prise": 40`) fails json.Error { .. }
+  expect parse_with("cotton", "bond") fails json.Error { .. }
+}

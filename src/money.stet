@@ -1,0 +1,30 @@
+// Exact amounts of money, in the bindery's currency.
+
+pub type Money = Decimal(2)
+pub type Price = Money where 0 <= it, "can't be negative"
+
+pub data TooLarge {}
+
+pub TooLarge is Shown {
+  fn text(self) -> Text { "the price is too large to work out" }
+}
+
+pub fn add(a: Price, b: Price) -> Price {
+  claim if succeeds { result.units == a.units + b.units }
+
+  Money.units(a.units.checked_add(b.units) else fail TooLarge {})
+}
+
+pub fn times(price: Price, quantity: Int) -> Price {
+  require quantity >= 0
+  claim if succeeds { result.units == price.units * quantity }
+
+  Money.units(price.units.checked_mul(quantity) else fail TooLarge {})
+}
+
+test "an amount that doesn't fit is refused" {
+  most = Money.units(Int.max_value())
+  expect add(most, 0) == most and times(most, 1) == most
+  expect add(most, 0.01) fails TooLarge {}
+  expect times(most, 2) fails TooLarge {}
+}
