@@ -1,0 +1,69 @@
+// The lines of the bill for one copy.
+import ./bindery { Paper }
+import ./money { Price }
+import ./sheets { Sheet, pages_on }
+
+pub table Item  | label: Str {
+  black_sheet   | "Black-and-white sheets"
+  color_sheet   | "Color sheets"
+  black_foldout | "Black-and-white foldouts"
+  color_foldout | "Color foldouts"
+  cover         | "Covers"
+}
+
+pub data Charge { item: Item, quantity: Int, unit_price: Price, amount: Price }
+
+pub fn charge(item: Item, quantity: Int, unit_price: Price) -> Charge {
+  require quantity >= 0
+
+  Charge { item, quantity, unit_price, amount: money.times(unit_price, quantity) }
+}
+
+fn item_for(sheet: Sheet) -> Item {
+  if sheet.is_foldout() {
+    if sheet.has_color() { :color_foldout } else { :black_foldout }
+  } else {
+    if sheet.has_color() { :color_sheet } else { :black_sheet }
+  }
+}
+
+fn count_of(sheets: [Sheet], item: Item) -> Int { sheets.count(sheet => item_for(sheet) == item) }
+
+// Returns a charge for each of the four kinds of sheet, even if there are none of that kind.
+pub fn for_printing(sheets: [Sheet], paper: Paper, foldout: Paper) -> List<Charge> {
+  claim if succeeds { cents_in(result) == printing_cents(sheets, paper, foldout) }
+
+  proof counting_by_kind_prices_each_sheet(sheets, paper, foldout)
+  [
+    charge(:black_sheet, count_of(sheets, :black_sheet), paper.black),
+    charge(:color_sheet, count_of(sheets, :color_sheet), paper.color),
+    charge(:black_foldout, count_of(sheets, :black_foldout), foldout.black),
+    charge(:color_foldout, count_of(sheets, :color_foldout), foldout.color),
+  ]
+}
+
+pub fn total(charges: [Charge]) -> Price {
+  claim if succeeds { result.units == cents_in(charges) }
+
+  var sum: Price = 0
+  for line in charges { sum = money.add(sum, line.amount) }
+  sum
+}
+
+pub spec fn cents_in(charges: [Charge]) -> Int { charges.sum(line => line.amount.units) }
+
+// What printing costs, one sheet at a time.
+pub spec fn printing_cents(sheets: [Sheet], paper: Paper, foldout: Paper) -> Int {
+  sheets.sum(sheet => {
+    stock = if sheet.front.is_foldout { foldout } else { paper }
+    if pages_on(sheet).any(page => page.is_color) { stock.color.units } else { stock.black.units }
+  })
+}
+
+proof fn counting_by_kind_prices_each_sheet(sheets: [Sheet], paper: Paper, foldout: Paper) {
+  claim printing_cents(sheets, paper, foldout)
+    == count_of(sheets, :black_sheet) * paper.black.units
+      + count_of(sheets, :color_sheet) * paper.color.units
+      + count_of(sheets, :black_foldout) * foldout.black.units
+      + count_of(sheets, :color_foldout) * foldout.color.units
+}

@@ -1,0 +1,102 @@
+// The library's main call, which lays out a thesis and prices its copies.
+import ./bindery { Bindery }
+import ./charges { Charge, cents_in, printing_cents }
+import ./money { Price }
+import ./pages { Page }
+import ./sheets { Sheet, has_no_needless_blank, is_laid_out_well, pages_in }
+import ./volumes { Block, Millimeters, Thicknesses, breaks_at_chapters, microns, sheets_in }
+
+pub type Copies = Int where it >= 1, "must be at least 1"
+
+// `paper` and `cover` are names in the bindery's price list.
+pub data Order { paper: Text, cover: Text, copies: Copies = 1 }
+
+// `thickness` includes the cover.
+pub data Volume { contents: Block, thickness: Millimeters }
+
+// All but `total` describe one copy, since the copies are alike.
+pub data Quote { volumes: List<Volume>, charges: List<Charge>, per_copy: Price, total: Price }
+
+pub data NoPages {}
+
+pub NoPages is Shown {
+  fn text(self) -> Text { "the page list has no pages" }
+}
+
+pub fn quote(thesis: [Page], bindery: Bindery, order: Order) -> Quote {
+  // Every page appears once, in order.
+  claim if succeeds { pages_in(sheets_of(result)) == thesis }
+
+  // Chapters open on the right, foldouts have their own sheets, and there are no other blanks.
+  claim if succeeds {
+    every sheet in sheets_of(result) { is_laid_out_well(sheet) }
+  }
+
+  claim if succeeds { has_no_needless_blank(sheets_of(result)) }
+
+  // The book is divided only between chapters, and no volume is too thick for the binder.
+  claim if succeeds { breaks_at_chapters(blocks_of(result)) }
+  claim if succeeds {
+    every volume in result.volumes { is_bindable(volume, bindery, order) }
+  }
+
+  // The bill is for just what's in those volumes, and it adds up.
+  claim if succeeds { charges_for_contents(result, bindery, order) }
+  claim if succeeds { result.per_copy.units == cents_in(result.charges) }
+  claim if succeeds { result.total.units == result.per_copy.units * order.copies }
+
+  if thesis.is_empty() { fail NoPages {} }
+  paper = bindery.paper(order.paper)
+  cover = bindery.cover(order.cover)
+  sizes = Thicknesses {
+    sheet: paper.thickness_mm,
+    foldout: bindery.foldout.thickness_mm,
+    cover: cover.thickness_mm,
+    max: bindery.max_thickness_mm,
+  }
+
+  book = sheets.impose(thesis)
+  bound = bind(volumes.divide(book, sizes), sizes)
+
+  var bill = charges.for_printing(book, paper, bindery.foldout)
+  bill.push(charges.charge(:cover, bound.size, cover.price))
+  per_copy = charges.total(bill)
+
+  Quote { volumes: bound, charges: bill, per_copy, total: money.times(per_copy, order.copies) }
+}
+
+fn bind(blocks: [Block], sizes: Thicknesses) -> List<Volume> {
+  claim result.map(volume => volume.contents) == blocks
+  claim every volume in result {
+    volume.thickness.units == microns(volume.contents.sheets, sizes)
+  }
+
+  blocks.map(contents => Volume { contents, thickness: contents.bound_thickness(sizes) })
+}
+
+spec fn blocks_of(quoted: Quote) -> [Block] { quoted.volumes.map(volume => volume.contents) }
+spec fn sheets_of(quoted: Quote) -> [Sheet] { sheets_in(blocks_of(quoted)) }
+
+// The stated thickness is what the price list's own figures add up to, and is within its maximum.
+spec fn is_bindable(volume: Volume, bindery: Bindery, order: Order) -> Bool {
+  paper = bindery.papers.get(order.paper) else return false
+  cover = bindery.covers.get(order.cover) else return false
+  leaves = volume.contents.sheets.sum(sheet => {
+    if sheet.front.is_foldout {
+      bindery.foldout.thickness_mm.units
+    } else {
+      paper.thickness_mm.units
+    }
+  })
+
+  volume.thickness.units == cover.thickness_mm.units + leaves
+    and volume.thickness <= bindery.max_thickness_mm
+}
+
+spec fn charges_for_contents(quoted: Quote, bindery: Bindery, order: Order) -> Bool {
+  paper = bindery.papers.get(order.paper) else return false
+  cover = bindery.covers.get(order.cover) else return false
+  cents_in(quoted.charges)
+    == printing_cents(sheets_of(quoted), paper, bindery.foldout)
+      + quoted.volumes.size * cover.price.units
+}
