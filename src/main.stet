@@ -2,25 +2,54 @@
 import cli
 import io
 import system
+import ./bindery
 import ./pages
+import ./quotes
+import ./report
 
 // Quotes the printing and binding of a thesis.
 data Options {
-  page_list: cli.File,  // the thesis's pages, marked chapter, color or foldout
+  page_list: cli.File,        // the thesis's pages, marked chapter, color or foldout
+  price_list: cli.File,       // the bindery's prices and thicknesses, in JSON
+  paper: Text,                // one of the bindery's papers
+  cover: Text,                // one of the bindery's covers
+  copies: quotes.Copies = 1,  // how many copies to order
 }
 
-Options is cli.Cli { page_list as "PAGES" }
+Options is cli.Cli {
+  page_list as "PAGES"
+  price_list as "BINDERY"
+  paper as "--paper NAME"
+  cover as "--cover NAME"
+}
 
-type Failure = bad_input(Text) | lost_output(Text)
+type Failure = refused(Text) | bad_input(Text) | lost_output(Text)
+
+fn read_file(file: cli.File) -> Text {
+  io.read_text(file.path()) catch e { fail Failure.bad_input(e.unquoted()) }
+}
 
 fn read_pages(file: cli.File) -> List<pages.Page> {
-  text = io.read_text(file.path()) catch e { fail Failure.bad_input(e.unquoted()) }
+  text = read_file(file)
   pages.parse(text) catch e { fail Failure.bad_input("{file}: {e}") }
+}
+
+fn read_bindery(file: cli.File) -> bindery.Bindery {
+  text = read_file(file)
+  bindery.parse(text) catch e {
+    // The error's own text is meant for logs, and leaves out the names of papers and covers.
+    place = if e.path.is_empty() { "" } else { "{e.path}: " }
+    fail Failure.bad_input("{file}: {place}{e.reason}")
+  }
 }
 
 fn run(options: Options) {
   thesis = read_pages(options.page_list)
-  output = "{thesis.size.with_noun("page", "pages")}\n"
+  prices = read_bindery(options.price_list)
+  order = quotes.Order { paper: options.paper, cover: options.cover, copies: options.copies }
+  quoted = quotes.quote(thesis, prices, order) catch e { fail Failure.refused("{e}") }
+
+  output = report.summary(quoted, order)
   io.with_stdout(print => print(output)) catch e {
     fail Failure.lost_output("the output is incomplete: {e}")
   }
@@ -34,6 +63,7 @@ fn main() -> u8 {
   options = cli.read<Options>("thesis-quote") catch e { return cli.report(e) }
   run(options) catch failure {
     return match failure {
+      :refused(message) => report_error(1, message)
       :bad_input(message) => report_error(2, message)
       :lost_output(message) => report_error(3, message)
     }

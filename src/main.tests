@@ -1,25 +1,61 @@
 // These tests run the real main on a simulated machine.
-import server/scenarios { CommandResult, run_command }
+import server/scenarios { CommandResult, run_command, write_file }
+
+const example_thesis: [u8] = embed "../example/thesis.txt"
+const example_bindery: [u8] = embed "../example/bindery.json"
+const cloth = "thesis.txt bindery.json --paper bond --cover cloth"
 
 fn with_tool(scene: fn()) {
-  files = [("pages.txt", "1-3 chapter\n4 chapter color\n5 foldout\n6\n"), ("gap.txt", "1-3\n5\n")]
-  scenarios.run(main, autostart: false, files: files.map(x => (x.0, x.1.bytes)), scene)
+  files = [("thesis.txt", example_thesis), ("bindery.json", example_bindery)]
+  scenarios.run(main, autostart: false, files: files, scene)
 }
 
 fn failure(exit_code: u8, message: Str) -> CommandResult {
   CommandResult { exit_code, stderr: "thesis-quote: {message}\n" }
 }
 
-test "the pages are counted" with scenarios {
+test "the example is quoted" with scenarios {
+  expected = """
+    Volume 1: pages 1-371, 189 sheets, 7 blank sides, 24.95 mm thick
+
+    Black-and-white sheets    178 x 0.12   21.36
+    Color sheets                8 x 0.75    6.00
+    Black-and-white foldouts    2 x 2.50    5.00
+    Color foldouts              1 x 4.00    4.00
+    Covers                     1 x 38.00   38.00
+    Each copy                              74.36
+    Total for 2 copies                    148.72
+    """
   with_tool(() => {
-    expect run_command("pages.txt") == CommandResult { stdout: "6 pages\n" }
+    expect run_command("{cloth} --copies 2") == CommandResult { stdout: "{expected}\n" }
   })
 }
 
-test "a page list that can't be read is reported" with scenarios {
+test "a page list that can't be read exits with 2" with scenarios {
   with_tool(() => {
-    expect run_command("x") == failure(2, "x: no such file or folder")
-    expect run_command("gap.txt")
-      == failure(2, "gap.txt: line 2: expected page 4 next, but found page 5")
+    expect run_command(cloth.replace("thesis.txt", "x")) == failure(2, "x: no such file or folder")
+    write_file("thesis.txt", "1-3\n5\n")
+    expect run_command(cloth)
+      == failure(2, "thesis.txt: line 2: expected page 4 next, but found page 5")
+  })
+}
+
+test "a mistake in the price list or the options exits with 2" with scenarios {
+  with_tool(() => {
+    expect run_command("{cloth} --copies 0").exit_code == 2
+    write_file("bindery.json", example_bindery.replace("9.5", "-9.5"))
+    expect run_command(cloth) == failure(2, "bindery.json: covers.card.price: can't be negative")
+  })
+}
+
+test "an order that the bindery can't make exits with 1" with scenarios {
+  with_tool(() => {
+    expect run_command(cloth.replace("bond", "silk"))
+      == failure(1, `the bindery has no paper named "silk" (it offers bond, cotton)`)
+    write_file("thesis.txt", "1-501")
+    expect run_command(cloth) == failure(
+      1,
+      "pages 1-501 have no chapter break, and would make a volume 30.100 mm thick, but the binder's maximum is 30.000 mm",
+    )
   })
 }

@@ -18,12 +18,38 @@ expect_text() {
   grep -qF -- "$2" "$1" || { echo "expected '$2' in $1, but got: $(cat "$1")"; exit 1; }
 }
 
-printf '1-3 chapter\n4 color\n' > pages.txt
-expect_exit 0 "$PROGRAM" pages.txt
-expect_text out '4 pages'
+cat > bindery.json <<'END'
+{
+  "max_thickness_mm": 30,
+  "papers": { "bond": { "thickness_mm": 0.1, "black": 0.1, "color": 1 } },
+  "foldout": { "thickness_mm": 0.5, "black": 2, "color": 4 },
+  "covers": { "cloth": { "thickness_mm": 5, "price": 40 } }
+}
+END
 
-expect_exit 2 "$PROGRAM" missing
+quote() { "$PROGRAM" pages.txt bindery.json --paper bond --cover cloth "$@"; }
+
+expect_exit 2 quote
 expect_text err 'no such file or folder'
+
+printf '1-3 chapter\n4 color\n' > pages.txt
+expect_exit 0 quote --copies 2
+expect_text out 'Total for 2 copies'
+expect_text out '82.20'
+
+echo 1-501 > pages.txt
+expect_exit 1 quote
+expect_text err 'pages 1-501 have no chapter break'
+
+# The longest page list, first as one volume for every 500 pages, and then as a single volume.
+awk 'BEGIN { for (page = 1; page <= 1000000; page++) print page, (page % 2 ? "chapter" : "") }' > pages.txt
+expect_exit 0 quote
+expect_text out 'Volume 2000: pages 999501-1000000, 250 sheets'
+expect_text out '130,000.00'
+
+sed -i 's/"max_thickness_mm": 30/"max_thickness_mm": 10000/; s/"thickness_mm": 0.1,/"thickness_mm": 0.01,/' bindery.json
+expect_exit 0 quote
+expect_text out 'Volume 1: pages 1-1000000, 500,000 sheets'
 
 expect_exit 0 "$PROGRAM" --help
 expect_text out usage

@@ -1,0 +1,37 @@
+// Writes a quote for a student to read.
+import unicode
+import ./money { Money }
+import ./quotes { Order, Quote, Volume }
+
+// The volumes of one copy, and then the bill.
+pub fn summary(quoted: Quote, order: Order) -> Text {
+  var text = ""
+  for index, volume in quoted.volumes { text.add(describe(index + 1, volume)) }
+  text + "\n" + bill(quoted, order)
+}
+
+fn describe(number: Int, volume: Volume) -> Text {
+  contents = volume.contents
+  blanks = contents.sheets.count(sheet => sheet.back is none)
+  "Volume {number}: pages {contents.first_page()}-{contents.last_page()}, "
+    + "{contents.sheets.size.with_noun("sheet", "sheets")}, "
+    + "{blanks.with_noun("blank side", "blank sides")}, "
+    + "{volume.thickness.text().without_trailing_zeros()} mm thick\n"
+}
+
+fn bill(quoted: Quote, order: Order) -> Text {
+  var rows = List<List<Text>>()
+  for charge in quoted.charges {
+    if charge.quantity == 0 { continue }
+    working = "{charge.quantity.with_commas()} x {charge.unit_price}"
+    rows.push(row(charge.item.label, working, charge.amount))
+  }
+
+  rows.push(row("Each copy", "", quoted.per_copy))
+  rows.push(row("Total for {order.copies.with_noun("copy", "copies")}", "", quoted.total))
+  unicode.format_table(rows, [:left, :right, :right])
+}
+
+fn row(label: Str, working: Str, amount: Money) -> List<Text> {
+  [label, working, amount.text().with_commas()]
+}
