@@ -8,5 +8,6 @@
   "covers": {
     "card": { "thickness_mm": 0.8, "price": 9.5 },
     "cloth": { "thickness_mm": 5, "price": 38 }
-  }
+  },
+  "lettering_per_character": 0.35
 }

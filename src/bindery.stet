@@ -17,6 +17,7 @@ pub data Bindery {
   papers: Map<Text, Paper>,
   foldout: Paper,  // Its thickness is measured folded.
   covers: Map<Text, Cover>,
+  lettering_per_character: Price,
 }
 
 pub Bindery is Json

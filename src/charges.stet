@@ -9,6 +9,7 @@ pub table Item  | label: Str {
   black_foldout | "Black-and-white foldouts"
   color_foldout | "Color foldouts"
   cover         | "Covers"
+  lettering     | "Spine characters"
 }
 
 pub data Charge { item: Item, quantity: Int, unit_price: Price, amount: Price }

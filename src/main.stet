@@ -14,6 +14,7 @@ data Options {
   paper: Text,                // one of the bindery's papers
   cover: Text,                // one of the bindery's covers
   copies: quotes.Copies = 1,  // how many copies to order
+  spine: Text = "",           // the wording to letter on the spine
 }
 
 Options is cli.Cli {
@@ -21,6 +22,7 @@ Options is cli.Cli {
   price_list as "BINDERY"
   paper as "--paper NAME"
   cover as "--cover NAME"
+  spine as "--spine TEXT"
 }
 
 type Failure = refused(Text) | bad_input(Text) | lost_output(Text)
@@ -46,7 +48,13 @@ fn read_bindery(file: cli.File) -> bindery.Bindery {
 fn run(options: Options) {
   thesis = read_pages(options.page_list)
   prices = read_bindery(options.price_list)
-  order = quotes.Order { paper: options.paper, cover: options.cover, copies: options.copies }
+  order = quotes.Order {
+    paper: options.paper,
+    cover: options.cover,
+    copies: options.copies,
+    spine: options.spine,
+  }
+
   quoted = quotes.quote(thesis, prices, order) catch e { fail Failure.refused("{e}") }
 
   output = report.summary(quoted, order)

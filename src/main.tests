@@ -17,17 +17,19 @@ fn failure(exit_code: u8, message: Str) -> CommandResult {
 test "the example is quoted" with scenarios {
   expected = """
     Volume 1: pages 1-371, 189 sheets, 7 blank sides, 24.95 mm thick
+      Spine: Roy
 
     Black-and-white sheets    178 x 0.12   21.36
     Color sheets                8 x 0.75    6.00
     Black-and-white foldouts    2 x 2.50    5.00
     Color foldouts              1 x 4.00    4.00
     Covers                     1 x 38.00   38.00
-    Each copy                              74.36
-    Total for 2 copies                    148.72
+    Spine characters            3 x 0.35    1.05
+    Each copy                              75.41
+    Total for 2 copies                    150.82
     """
   with_tool(() => {
-    expect run_command("{cloth} --copies 2") == CommandResult { stdout: "{expected}\n" }
+    expect run_command("{cloth} --copies 2 --spine Roy") == CommandResult { stdout: "{expected}\n" }
   })
 }
 

@@ -1,6 +1,7 @@
 // The library's main call, which lays out a thesis and prices its copies.
 import ./bindery { Bindery }
 import ./charges { Charge, cents_in, printing_cents }
+import ./lettering
 import ./money { Price }
 import ./pages { Page }
 import ./sheets { Sheet, has_no_needless_blank, is_laid_out_well, pages_in }
@@ -8,11 +9,11 @@ import ./volumes { Block, Millimeters, Thicknesses, breaks_at_chapters, microns,
 
 pub type Copies = Int where it >= 1, "must be at least 1"
 
-// `paper` and `cover` are names in the bindery's price list.
-pub data Order { paper: Text, cover: Text, copies: Copies = 1 }
+// `paper` and `cover` are names in the bindery's price list, and `spine` is the wording to letter.
+pub data Order { paper: Text, cover: Text, copies: Copies = 1, spine: Text = "" }
 
-// `thickness` includes the cover.
-pub data Volume { contents: Block, thickness: Millimeters }
+// `thickness` includes the cover, and `characters` is how many of the spine's are charged for.
+pub data Volume { contents: Block, thickness: Millimeters, spine: Text, characters: Size }
 
 // All but `total` describe one copy, since the copies are alike.
 pub data Quote { volumes: List<Volume>, charges: List<Charge>, per_copy: Price, total: Price }
@@ -56,22 +57,32 @@ pub fn quote(thesis: [Page], bindery: Bindery, order: Order) -> Quote {
   }
 
   book = sheets.impose(thesis)
-  bound = bind(volumes.divide(book, sizes), sizes)
+  bound = bind(volumes.divide(book, sizes), sizes, order.spine)
 
   var bill = charges.for_printing(book, paper, bindery.foldout)
   bill.push(charges.charge(:cover, bound.size, cover.price))
+  characters = bound.sum(volume => volume.characters)
+  bill.push(charges.charge(:lettering, characters, bindery.lettering_per_character))
   per_copy = charges.total(bill)
 
   Quote { volumes: bound, charges: bill, per_copy, total: money.times(per_copy, order.copies) }
 }
 
-fn bind(blocks: [Block], sizes: Thicknesses) -> List<Volume> {
+fn bind(blocks: [Block], sizes: Thicknesses, wording: Str) -> List<Volume> {
   claim result.map(volume => volume.contents) == blocks
   claim every volume in result {
     volume.thickness.units == microns(volume.contents.sheets, sizes)
   }
 
-  blocks.map(contents => Volume { contents, thickness: contents.bound_thickness(sizes) })
+  List.filled_by(blocks.size, index => {
+    spine = lettering.spine_for(wording, index + 1, blocks.size)
+    Volume {
+      contents: blocks[index],
+      thickness: blocks[index].bound_thickness(sizes),
+      spine,
+      characters: lettering.count_characters(spine),
+    }
+  })
 }
 
 spec fn blocks_of(quoted: Quote) -> [Block] { quoted.volumes.map(volume => volume.contents) }
@@ -99,4 +110,5 @@ spec fn charges_for_contents(quoted: Quote, bindery: Bindery, order: Order) -> B
   cents_in(quoted.charges)
     == printing_cents(sheets_of(quoted), paper, bindery.foldout)
       + quoted.volumes.size * cover.price.units
+      + quoted.volumes.sum(volume => volume.characters) * bindery.lettering_per_character.units
 }

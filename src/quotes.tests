@@ -42,6 +42,16 @@ test "thicker paper or a thicker cover can take a second volume, with its own co
   expect quoted.per_copy == 130 and quoted.total == 390
 }
 
+test "every volume's spine is lettered and charged for, with its number" {
+  order = Order { ..cloth, spine: "A. Roy" }
+  expect quote_for("1-2", order).per_copy == 39.87
+
+  quoted = quote_for("1-400 chapter\n401-800 chapter", order)
+  expect quoted.volumes.map(volume => volume.spine) == ["A. Roy Vol. 1", "A. Roy Vol. 2"]
+  expect quoted.charges.last()
+    == Charge { item: :lettering, quantity: 20, unit_price: 0.35, amount: 7 }
+}
+
 test "an order that can't be made is refused" {
   expect quote_for("", cloth) fails NoPages {}
   expect quote_for("1", Order { ..cloth, paper: "silk" }) fails NotOffered { kind: "paper", .. }

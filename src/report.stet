@@ -1,4 +1,5 @@
 // Writes a quote for a student to read.
+import printf
 import unicode
 import ./money { Money }
 import ./quotes { Order, Quote, Volume }
@@ -6,7 +7,13 @@ import ./quotes { Order, Quote, Volume }
 // The volumes of one copy, and then the bill.
 pub fn summary(quoted: Quote, order: Order) -> Text {
   var text = ""
-  for index, volume in quoted.volumes { text.add(describe(index + 1, volume)) }
+  for index, volume in quoted.volumes {
+    text.add(describe(index + 1, volume))
+    if not volume.spine.is_empty() {
+      text.add("  Spine: {printf.replace_control_chars(volume.spine)}\n")
+    }
+  }
+
   text + "\n" + bill(quoted, order)
 }
 

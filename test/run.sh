@@ -23,7 +23,8 @@ cat > bindery.json <<'END'
   "max_thickness_mm": 30,
   "papers": { "bond": { "thickness_mm": 0.1, "black": 0.1, "color": 1 } },
   "foldout": { "thickness_mm": 0.5, "black": 2, "color": 4 },
-  "covers": { "cloth": { "thickness_mm": 5, "price": 40 } }
+  "covers": { "cloth": { "thickness_mm": 5, "price": 40 } },
+  "lettering_per_character": 0.5
 }
 END
 
