@@ -9,5 +9,13 @@
     "card": { "thickness_mm": 0.8, "price": 9.5 },
     "cloth": { "thickness_mm": 5, "price": 38 }
   },
-  "lettering_per_character": 0.35
+  "lettering_per_character": 0.35,
+  "discounts": [
+    { "min_copies": 3, "percent": 5 },
+    { "min_copies": 6, "percent": 10 }
+  ],
+  "rush": {
+    "3-day": { "percent": 20 },
+    "next-day": { "percent": 50, "per_order": 15 }
+  }
 }

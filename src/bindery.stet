@@ -1,6 +1,6 @@
 // A bindery's prices and thicknesses, and the JSON that lists them.
 import json { Json }
-import ./money { Price }
+import ./money { Percent, Price }
 import ./volumes { Thickness }
 
 // Paper of no thickness would let any book through the binder's limit.
@@ -12,12 +12,22 @@ pub data Paper { thickness_mm: PaperThickness, black: Price, color: Price }
 // The thickness is that of both boards, and the price is for covering and binding one volume.
 pub data Cover { thickness_mm: Thickness, price: Price }
 
+pub type Copies = Int where it >= 1, "must be at least 1"
+pub type DiscountPercent = Percent where it <= 100, "can't be more than 100"
+
+pub data Discount { min_copies: Copies, percent: DiscountPercent }
+
+// A faster service, which adds a percentage to each copy, a flat fee to the order, or both.
+pub data Rush { percent: Percent = 0, per_order: Price = 0 }
+
 pub data Bindery {
   max_thickness_mm: Thickness,
   papers: Map<Text, Paper>,
   foldout: Paper,  // Its thickness is measured folded.
   covers: Map<Text, Cover>,
   lettering_per_character: Price,
+  discounts: List<Discount> = [],
+  rush: Map<Text, Rush> = Map(),
 }
 
 pub Bindery is Json
@@ -41,4 +51,8 @@ pub fn Bindery.paper(self, name: Str) -> Paper {
 
 pub fn Bindery.cover(self, name: Str) -> Cover {
   @covers.get(name) else fail NotOffered { kind: "cover", name, offered: @covers.keys() }
+}
+
+pub fn Bindery.rush_service(self, name: Str) -> Rush {
+  @rush.get(name) else fail NotOffered { kind: "rush service", name, offered: @rush.keys() }
 }

@@ -32,6 +32,13 @@ test "a thickness is refused if it's impossible or would have to be rounded" {
   }
 }
 
+test "a discount is refused if it's negative or more than the price" {
+  expect parse_with(`"percent": 10`, each(`"percent": -1`, `"percent": 100.01`)) fails json.Error {
+    path: "discounts[1].percent",
+    ..,
+  }
+}
+
 test "a misspelled field or a repeated name is refused" {
   expect parse_with(`"price": 38`, `"price": 38, "prise": 40`) fails json.Error { .. }
   expect parse_with("cotton", "bond") fails json.Error { .. }

@@ -9,12 +9,13 @@ import ./report
 
 // Quotes the printing and binding of a thesis.
 data Options {
-  page_list: cli.File,        // the thesis's pages, marked chapter, color or foldout
-  price_list: cli.File,       // the bindery's prices and thicknesses, in JSON
-  paper: Text,                // one of the bindery's papers
-  cover: Text,                // one of the bindery's covers
-  copies: quotes.Copies = 1,  // how many copies to order
-  spine: Text = "",           // the wording to letter on the spine
+  page_list: cli.File,         // the thesis's pages, marked chapter, color or foldout
+  price_list: cli.File,        // the bindery's prices and thicknesses, in JSON
+  paper: Text,                 // one of the bindery's papers
+  cover: Text,                 // one of the bindery's covers
+  copies: bindery.Copies = 1,  // how many copies to order
+  spine: Text = "",            // the wording to letter on the spine
+  rush: Text?,                 // one of the bindery's rush services
 }
 
 Options is cli.Cli {
@@ -23,6 +24,7 @@ Options is cli.Cli {
   paper as "--paper NAME"
   cover as "--cover NAME"
   spine as "--spine TEXT"
+  rush as "--rush NAME"
 }
 
 type Failure = refused(Text) | bad_input(Text) | lost_output(Text)
@@ -53,6 +55,7 @@ fn run(options: Options) {
     cover: options.cover,
     copies: options.copies,
     spine: options.spine,
+    rush: options.rush,
   }
 
   quoted = quotes.quote(thesis, prices, order) catch e { fail Failure.refused("{e}") }

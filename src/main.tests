@@ -33,6 +33,32 @@ test "the example is quoted" with scenarios {
   })
 }
 
+test "two volumes are quoted with a discount and a rush" with scenarios {
+  expected = """
+    Volume 1: pages 1-140, 72 sheets, 4 blank sides, 16.81 mm thick
+      Spine: Roy Vol. 1
+    Volume 2: pages 141-371, 117 sheets, 3 blank sides, 24.3 mm thick
+      Spine: Roy Vol. 2
+
+    Black-and-white sheets    178 x 0.30   53.40
+    Color sheets                8 x 1.10    8.80
+    Black-and-white foldouts    2 x 2.50    5.00
+    Color foldouts              1 x 4.00    4.00
+    Covers                     2 x 38.00   76.00
+    Spine characters           16 x 0.35    5.60
+    Subtotal                              152.80
+    Quantity discount                 5%   -7.64
+    Rush fee                         50%   72.58
+    Each copy                             217.74
+    Rush fee for the order                 15.00
+    Total for 4 copies                    885.96
+    """
+  with_tool(() => {
+    expect run_command("{cloth.replace("bond", "cotton")} --copies 4 --spine Roy --rush next-day")
+      == CommandResult { stdout: "{expected}\n" }
+  })
+}
+
 test "a page list that can't be read exits with 2" with scenarios {
   with_tool(() => {
     expect run_command(cloth.replace("thesis.txt", "x")) == failure(2, "x: no such file or folder")

@@ -2,6 +2,7 @@
 
 pub type Money = Decimal(2)
 pub type Price = Money where 0 <= it, "can't be negative"
+pub type Percent = Decimal(2) where 0 <= it, "can't be negative"
 
 pub data TooLarge {}
 
@@ -22,9 +23,22 @@ pub fn times(price: Price, quantity: Int) -> Price {
   Money.units(price.units.checked_mul(quantity) else fail TooLarge {})
 }
 
+// Returns that percentage of the price, to the nearest cent, with half a cent rounded up.
+pub fn share(price: Price, percent: Percent) -> Price {
+  claim if succeeds { result.units == share_in_cents(price.units, percent) }
+
+  price.mul_div(percent.units, 10_000, :half_up) else fail TooLarge {}
+}
+
+pub spec fn share_in_cents(cents: Int, percent: Percent) -> Int {
+  (cents * percent.units + 5_000) / 10_000
+}
+
 test "an amount that doesn't fit is refused" {
   most = Money.units(Int.max_value())
   expect add(most, 0) == most and times(most, 1) == most
   expect add(most, 0.01) fails TooLarge {}
+  expect share(most, 100) == most
+  expect share(most, 100.01) fails TooLarge {}
   expect times(most, 2) fails TooLarge {}
 }

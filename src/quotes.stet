@@ -1,22 +1,26 @@
 // The library's main call, which lays out a thesis and prices its copies.
-import ./bindery { Bindery }
+import ./bindery { Bindery, Copies, Rush }
 import ./charges { Charge, cents_in, printing_cents }
 import ./lettering
-import ./money { Price }
 import ./pages { Page }
 import ./sheets { Sheet, has_no_needless_blank, is_laid_out_well, pages_in }
+import ./totals { Totals, adds_up }
 import ./volumes { Block, Millimeters, Thicknesses, breaks_at_chapters, microns, sheets_in }
 
-pub type Copies = Int where it >= 1, "must be at least 1"
-
-// `paper` and `cover` are names in the bindery's price list, and `spine` is the wording to letter.
-pub data Order { paper: Text, cover: Text, copies: Copies = 1, spine: Text = "" }
+// `paper`, `cover` and `rush` are names in the price list, and `spine` is the wording to letter.
+pub data Order {
+  paper: Text,
+  cover: Text,
+  copies: Copies = 1,
+  spine: Text = "",
+  rush: Text? = none,
+}
 
 // `thickness` includes the cover, and `characters` is how many of the spine's are charged for.
 pub data Volume { contents: Block, thickness: Millimeters, spine: Text, characters: Size }
 
-// All but `total` describe one copy, since the copies are alike.
-pub data Quote { volumes: List<Volume>, charges: List<Charge>, per_copy: Price, total: Price }
+// The volumes and charges are those of one copy, since the copies are alike.
+pub data Quote { volumes: List<Volume>, charges: List<Charge>, totals: Totals }
 
 pub data NoPages {}
 
@@ -43,12 +47,13 @@ pub fn quote(thesis: [Page], bindery: Bindery, order: Order) -> Quote {
 
   // The bill is for just what's in those volumes, and it adds up.
   claim if succeeds { charges_for_contents(result, bindery, order) }
-  claim if succeeds { result.per_copy.units == cents_in(result.charges) }
-  claim if succeeds { result.total.units == result.per_copy.units * order.copies }
+  claim if succeeds { result.totals.subtotal.units == cents_in(result.charges) }
+  claim if succeeds { applies_discount_and_rush(result.totals, bindery, order) }
 
   if thesis.is_empty() { fail NoPages {} }
   paper = bindery.paper(order.paper)
   cover = bindery.cover(order.cover)
+  rush = if order.rush is some(name) { bindery.rush_service(name) } else { Rush {} }
   sizes = Thicknesses {
     sheet: paper.thickness_mm,
     foldout: bindery.foldout.thickness_mm,
@@ -63,9 +68,13 @@ pub fn quote(thesis: [Page], bindery: Bindery, order: Order) -> Quote {
   bill.push(charges.charge(:cover, bound.size, cover.price))
   characters = bound.sum(volume => volume.characters)
   bill.push(charges.charge(:lettering, characters, bindery.lettering_per_character))
-  per_copy = charges.total(bill)
+  subtotal = charges.total(bill)
 
-  Quote { volumes: bound, charges: bill, per_copy, total: money.times(per_copy, order.copies) }
+  Quote {
+    volumes: bound,
+    charges: bill,
+    totals: totals.work_out(subtotal, order.copies, bindery.discounts, rush),
+  }
 }
 
 fn bind(blocks: [Block], sizes: Thicknesses, wording: Str) -> List<Volume> {
@@ -102,6 +111,12 @@ spec fn is_bindable(volume: Volume, bindery: Bindery, order: Order) -> Bool {
 
   volume.thickness.units == cover.thickness_mm.units + leaves
     and volume.thickness <= bindery.max_thickness_mm
+}
+
+spec fn applies_discount_and_rush(amounts: Totals, bindery: Bindery, order: Order) -> Bool {
+  name = order.rush
+    else return adds_up(amounts, order.copies, bindery.discounts, Rush { percent: 0, per_order: 0 })
+  bindery.rush.get(name) is some(rush) and adds_up(amounts, order.copies, bindery.discounts, rush)
 }
 
 spec fn charges_for_contents(quoted: Quote, bindery: Bindery, order: Order) -> Bool {

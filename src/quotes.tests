@@ -1,5 +1,6 @@
 import ./bindery as price_list { NotOffered }
 import ./charges { Item }
+import ./money
 import ./pages
 import ./volumes { ChapterTooThick }
 
@@ -23,7 +24,7 @@ test "each kind of sheet is charged at its own rate" {
     Charge { item: :color_foldout, quantity: 3, unit_price: 4, amount: 12 },
     Charge { item: :cover, quantity: 1, unit_price: 38, amount: 38 },
   ]
-  expect quoted.per_copy == 54.48
+  expect quoted.totals.per_copy == 54.48
 }
 
 test "an inserted blank can move two color pages onto one sheet" {
@@ -39,12 +40,12 @@ test "thicker paper or a thicker cover can take a second volume, with its own co
   quoted = quote_for(thesis, Order { paper: "cotton", cover: "cloth", copies: 3 })
   expect quoted.volumes.map(volume => volume.thickness) == [21, 17.8]
   expect quantity_of(quoted, :cover) == 2
-  expect quoted.per_copy == 130 and quoted.total == 390
+  expect quoted.totals.subtotal == 130 and quoted.totals.total == 370.50
 }
 
 test "every volume's spine is lettered and charged for, with its number" {
   order = Order { ..cloth, spine: "A. Roy" }
-  expect quote_for("1-2", order).per_copy == 39.87
+  expect quote_for("1-2", order).totals.per_copy == 39.87
 
   quoted = quote_for("1-400 chapter\n401-800 chapter", order)
   expect quoted.volumes.map(volume => volume.spine) == ["A. Roy Vol. 1", "A. Roy Vol. 2"]
@@ -56,6 +57,11 @@ test "an order that can't be made is refused" {
   expect quote_for("", cloth) fails NoPages {}
   expect quote_for("1", Order { ..cloth, paper: "silk" }) fails NotOffered { kind: "paper", .. }
   expect quote_for("1", Order { ..cloth, cover: "silk" }) fails NotOffered { kind: "cover", .. }
+  expect quote_for("1", Order { ..cloth, rush: "now" }) fails NotOffered {
+    kind: "rush service",
+    ..,
+  }
+
   expect quote_for("1-501", cloth) fails ChapterTooThick { thickness: 30.1, .. }
   expect quote_for("1", Order { ..cloth, copies: Int.max_value() }) fails money.TooLarge {}
 }

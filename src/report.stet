@@ -1,7 +1,7 @@
 // Writes a quote for a student to read.
 import printf
 import unicode
-import ./money { Money }
+import ./money { Money, Percent }
 import ./quotes { Order, Quote, Volume }
 
 // The volumes of one copy, and then the bill.
@@ -34,10 +34,29 @@ fn bill(quoted: Quote, order: Order) -> Text {
     rows.push(row(charge.item.label, working, charge.amount))
   }
 
-  rows.push(row("Each copy", "", quoted.per_copy))
-  rows.push(row("Total for {order.copies.with_noun("copy", "copies")}", "", quoted.total))
+  totals = quoted.totals
+  if totals.discount_percent > 0 or totals.rush_percent > 0 {
+    rows.push(row("Subtotal", "", totals.subtotal))
+  }
+
+  if totals.discount_percent > 0 {
+    rows.push(row("Quantity discount", percent(totals.discount_percent), -totals.discount))
+  }
+
+  if totals.rush_percent > 0 {
+    rows.push(row("Rush fee", percent(totals.rush_percent), totals.rush_per_copy))
+  }
+
+  rows.push(row("Each copy", "", totals.per_copy))
+  if totals.rush_per_order > 0 {
+    rows.push(row("Rush fee for the order", "", totals.rush_per_order))
+  }
+
+  rows.push(row("Total for {order.copies.with_noun("copy", "copies")}", "", totals.total))
   unicode.format_table(rows, [:left, :right, :right])
 }
+
+fn percent(rate: Percent) -> Text { "{rate.text().without_trailing_zeros()}%" }
 
 fn row(label: Str, working: Str, amount: Money) -> List<Text> {
   [label, working, amount.text().with_commas()]

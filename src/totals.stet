@@ -1,0 +1,90 @@
+// Takes one copy's charges to the order's total, by way of the discount and the rush fees.
+import ./bindery { Copies, Discount, DiscountPercent, Rush }
+import ./money { Percent, Price, share_in_cents }
+
+// The discount and the percentage for a rush are worked out on one copy, so that every copy has the
+// same price in whole cents.
+pub data Totals {
+  subtotal: Price,
+  discount_percent: DiscountPercent,
+  discount: Price,
+  rush_percent: Percent,
+  rush_per_copy: Price,
+  per_copy: Price,
+  rush_per_order: Price,
+  total: Price,
+}
+
+// Returns the best discount that this many copies earn. The tiers may be in any order.
+fn discount_for(copies: Copies, tiers: [Discount]) -> DiscountPercent {
+  claim is_best_discount(result, copies, tiers)
+
+  var best: DiscountPercent = 0
+  for at, tier in tiers {
+    invariant is_best_discount(best, copies, tiers[..at])
+
+    if copies >= tier.min_copies { best = max(best, tier.percent) }
+  }
+
+  best
+}
+
+pub fn work_out(subtotal: Price, copies: Copies, tiers: [Discount], rush: Rush) -> Totals {
+  claim if succeeds {
+    result.subtotal == subtotal and adds_up(result, copies, tiers, rush)
+  }
+
+  // A discount never pays the student to take a copy, and nobody pays for a rush they didn't order.
+  claim if succeeds { result.discount <= subtotal }
+  claim if succeeds and rush.percent == 0 and rush.per_order == 0 {
+    result.total.units <= subtotal.units * copies
+  }
+
+  discount_percent = discount_for(copies, tiers)
+  discount = money.share(subtotal, discount_percent)
+  discounted: Price = subtotal - discount
+  rush_per_copy = money.share(discounted, rush.percent)
+  per_copy = money.add(discounted, rush_per_copy)
+
+  Totals {
+    subtotal,
+    discount_percent,
+    discount,
+    rush_percent: rush.percent,
+    rush_per_copy,
+    per_copy,
+    rush_per_order: rush.per_order,
+    total: money.add(money.times(per_copy, copies), rush.per_order),
+  }
+}
+
+spec fn is_best_discount(percent: Percent, copies: Int, tiers: [Discount]) -> Bool {
+  (every tier in tiers { copies < tier.min_copies or tier.percent <= percent })
+    and (percent == 0
+      or any tier in tiers { copies >= tier.min_copies and tier.percent == percent })
+}
+
+pub spec fn adds_up(totals: Totals, copies: Int, tiers: [Discount], rush: Rush) -> Bool {
+  discounted = totals.subtotal.units - totals.discount.units
+  is_best_discount(totals.discount_percent, copies, tiers)
+    and totals.discount.units == share_in_cents(totals.subtotal.units, totals.discount_percent)
+    and totals.rush_percent == rush.percent
+    and totals.rush_per_copy.units == share_in_cents(discounted, rush.percent)
+    and totals.per_copy.units == discounted + totals.rush_per_copy.units
+    and totals.rush_per_order == rush.per_order
+    and totals.total.units == totals.per_copy.units * copies + rush.per_order.units
+}
+
+pub proof fn more_copies_never_make_one_dearer(
+  subtotal: Price,
+  fewer: Copies,
+  more: Copies,
+  tiers: [Discount],
+  rush: Rush,
+) {
+  require fewer <= more
+  claim if work_out(subtotal, fewer, tiers, rush) returns small
+      and work_out(subtotal, more, tiers, rush) returns large {
+    large.per_copy <= small.per_copy
+  }
+}
