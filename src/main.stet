@@ -16,6 +16,7 @@ data Options {
   copies: bindery.Copies = 1,  // how many copies to order
   spine: Text = "",            // the wording to letter on the spine
   rush: Text?,                 // one of the bindery's rush services
+  sheets: Bool,                // list every sheet before the quote
 }
 
 Options is cli.Cli {
@@ -60,7 +61,8 @@ fn run(options: Options) {
 
   quoted = quotes.quote(thesis, prices, order) catch e { fail Failure.refused("{e}") }
 
-  output = report.summary(quoted, order)
+  plan = if options.sheets { "{report.sheet_plan(quoted)}\n" } else { "" }
+  output = plan + report.summary(quoted, order)
   io.with_stdout(print => print(output)) catch e {
     fail Failure.lost_output("the output is incomplete: {e}")
   }

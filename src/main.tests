@@ -59,6 +59,22 @@ test "two volumes are quoted with a discount and a rush" with scenarios {
   })
 }
 
+test "--sheets lists each volume's sheets before the quote" with scenarios {
+  plan = """
+    Volume  Sheet  Front   Back  Notes
+         1      1      1      2  chapter color
+         1      2      3  blank
+         2      1      4  blank  chapter
+         2      2      5  blank  foldout
+    """
+  with_tool(() => {
+    write_file("thesis.txt", "1 chapter\n2 color\n3\n4 chapter\n5 foldout\n")
+    write_file("bindery.json", example_bindery.replace(": 30,", ": 5.6,"))
+    expect run_command("{cloth} --sheets")
+      == CommandResult { stdout: "{plan}\n\n{run_command(cloth).stdout}" }
+  })
+}
+
 test "a page list that can't be read exits with 2" with scenarios {
   with_tool(() => {
     expect run_command(cloth.replace("thesis.txt", "x")) == failure(2, "x: no such file or folder")

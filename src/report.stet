@@ -3,6 +3,7 @@ import printf
 import unicode
 import ./money { Money, Percent }
 import ./quotes { Order, Quote, Volume }
+import ./sheets { Sheet }
 
 // The volumes of one copy, and then the bill.
 pub fn summary(quoted: Quote, order: Order) -> Text {
@@ -15,6 +16,33 @@ pub fn summary(quoted: Quote, order: Order) -> Text {
   }
 
   text + "\n" + bill(quoted, order)
+}
+
+// Every sheet of one copy, so that the student can see where the blanks and the color fall.
+pub fn sheet_plan(quoted: Quote) -> Text {
+  var rows: List<List<Text>> = [["Volume", "Sheet", "Front", "Back", "Notes"]]
+  for volume_index, volume in quoted.volumes {
+    for index, sheet in volume.contents.sheets {
+      back = if sheet.back is some(page) { "{page.number}" } else { "blank" }
+      rows.push([
+        "{volume_index + 1}",
+        "{index + 1}",
+        "{sheet.front.number}",
+        back,
+        notes_on(sheet),
+      ])
+    }
+  }
+
+  unicode.format_table(rows, [:right, :right, :right, :right, :left])
+}
+
+fn notes_on(sheet: Sheet) -> Text {
+  var notes = List<Text>()
+  if sheet.front.starts_chapter { notes.push("chapter") }
+  if sheet.is_foldout() { notes.push("foldout") }
+  if sheet.has_color() { notes.push("color") }
+  notes.join(" ")
 }
 
 fn describe(number: Int, volume: Volume) -> Text {

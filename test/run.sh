@@ -49,7 +49,8 @@ expect_text out 'Volume 2000: pages 999501-1000000, 250 sheets'
 expect_text out '130,000.00'
 
 sed -i 's/"max_thickness_mm": 30/"max_thickness_mm": 10000/; s/"thickness_mm": 0.1,/"thickness_mm": 0.01,/' bindery.json
-expect_exit 0 quote
+expect_exit 0 quote --sheets
+expect_text out '500000  999999  1000000  chapter'
 expect_text out 'Volume 1: pages 1-1000000, 500,000 sheets'
 
 expect_exit 0 "$PROGRAM" --help
