@@ -1,7 +1,7 @@
 // The lines of the bill for one copy.
 import ./bindery { Paper }
 import ./money { Price }
-import ./sheets { Sheet, pages_on }
+import ./sheets { Sheet, pages_in, pages_on }
 
 pub table Item  | label: Str {
   black_sheet   | "Black-and-white sheets"
@@ -33,6 +33,9 @@ fn count_of(sheets: [Sheet], item: Item) -> Int { sheets.count(sheet => item_for
 // Returns a charge for each of the four kinds of sheet, even if there are none of that kind.
 pub fn for_printing(sheets: [Sheet], paper: Paper, foldout: Paper) -> List<Charge> {
   claim if succeeds { cents_in(result) == printing_cents(sheets, paper, foldout) }
+  claim if succeeds and pages_in(sheets).all(page => not page.is_color) {
+    has_no_color_charge(result)
+  }
 
   proof counting_by_kind_prices_each_sheet(sheets, paper, foldout)
   [
@@ -52,6 +55,12 @@ pub fn total(charges: [Charge]) -> Price {
 }
 
 pub spec fn cents_in(charges: [Charge]) -> Int { charges.sum(line => line.amount.units) }
+
+pub spec fn has_no_color_charge(charges: [Charge]) -> Bool {
+  every line in charges {
+    if line.item is :color_sheet | :color_foldout { line.amount == 0 }
+  }
+}
 
 // What printing costs, one sheet at a time.
 pub spec fn printing_cents(sheets: [Sheet], paper: Paper, foldout: Paper) -> Int {

@@ -1,6 +1,6 @@
 // The library's main call, which lays out a thesis and prices its copies.
 import ./bindery { Bindery, Copies, Rush }
-import ./charges { Charge, cents_in, printing_cents }
+import ./charges { Charge, cents_in, has_no_color_charge, printing_cents }
 import ./lettering
 import ./pages { Page }
 import ./sheets { Sheet, has_no_needless_blank, is_laid_out_well, pages_in }
@@ -50,6 +50,11 @@ pub fn quote(thesis: [Page], bindery: Bindery, order: Order) -> Quote {
   claim if succeeds { result.totals.subtotal.units == cents_in(result.charges) }
   claim if succeeds { applies_discount_and_rush(result.totals, bindery, order) }
 
+  // A student whose thesis has no color is never charged for any.
+  claim if succeeds and thesis.all(page => not page.is_color) {
+    has_no_color_charge(result.charges)
+  }
+
   if thesis.is_empty() { fail NoPages {} }
   paper = bindery.paper(order.paper)
   cover = bindery.cover(order.cover)
@@ -92,6 +97,19 @@ fn bind(blocks: [Block], sizes: Thicknesses, wording: Str) -> List<Volume> {
       characters: lettering.count_characters(spine),
     }
   })
+}
+
+pub proof fn larger_order_is_no_dearer_per_copy(
+  thesis: [Page],
+  bindery: Bindery,
+  order: Order,
+  more: Copies,
+) {
+  require order.copies <= more
+  claim if quote(thesis, bindery, order) returns small
+      and quote(thesis, bindery, Order { ..order, copies: more }) returns large {
+    large.totals.per_copy <= small.totals.per_copy
+  }
 }
 
 spec fn blocks_of(quoted: Quote) -> [Block] { quoted.volumes.map(volume => volume.contents) }
