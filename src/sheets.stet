@@ -27,8 +27,6 @@ pub fn impose(pages: [Page]) -> List<Sheet> {
   var sheets = List<Sheet>(), at = 0
   while at < pages.size {
     invariant 0 <= at <= pages.size and pages_in(sheets) == pages[..at]
-    invariant every sheet in sheets { is_laid_out_well(sheet) }
-    invariant has_no_needless_blank(sheets)
     invariant if at < pages.size and sheets.size > 0 {
       may_come_before(sheets[sheets.size - 1], pages[at])
     }

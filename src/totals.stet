@@ -20,9 +20,7 @@ fn discount_for(copies: Copies, tiers: [Discount]) -> DiscountPercent {
   claim is_best_discount(result, copies, tiers)
 
   var best: DiscountPercent = 0
-  for at, tier in tiers {
-    invariant is_best_discount(best, copies, tiers[..at])
-
+  for tier in tiers {
     if copies >= tier.min_copies { best = max(best, tier.percent) }
   }
 

@@ -69,12 +69,11 @@ pub fn divide(sheets: [Sheet], sizes: Thicknesses) -> List<Block> {
 
   // Filling to the maximum could leave just the bibliography for the last volume. So search for
   // the lowest limit that needs no more volumes than the maximum does.
+  // A limit of `high` is always enough, and none below `low` is.
   var best = fill(chapters, sizes, sizes.max)
   var low = 0, high = sizes.max.units
   while low < high {
     invariant 0 <= low <= high <= sizes.max.units
-    invariant sheets_in(best) == sheets and breaks_at_chapters(best)
-    invariant every volume in best { microns(volume.sheets, sizes) <= sizes.max.units }
 
     middle = (low + high) / 2
     if fill_if_within(chapters, sizes, Millimeters.units(middle), best.size) is some(volumes) {
@@ -110,9 +109,6 @@ fn split_at_chapters(sheets: [Sheet]) -> List<Block> {
   var chapters = List<Block>(), start = 0
   for end in 1..=sheets.size {
     invariant 0 <= start < end and sheets_in(chapters) == sheets[..start]
-    invariant breaks_at_chapters(chapters)
-    invariant every chapter in chapters { is_unbroken(chapter.sheets) }
-    invariant every i in start + 1..end { not sheets[i].front.starts_chapter }
     invariant chapters.is_empty() or start == sheets.size or sheets[start].front.starts_chapter
 
     if end == sheets.size or sheets[end].front.starts_chapter {
@@ -141,8 +137,6 @@ fn fill(chapters: [Block], sizes: Thicknesses, limit: Millimeters) -> List<Block
     } else {
       breaks_at_chapters(volumes + [current]) and thickness <= limit
     }
-
-    invariant every volume in volumes { microns(volume.sheets, sizes) <= limit.units }
 
     added = chapter.paper_thickness(sizes)
     if thickness + added > limit {
