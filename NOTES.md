@@ -16,3 +16,20 @@
 4. No volume that I'm quoted is thicker than the binder can bind.
 5. My thesis is divided only between chapters, and into no more volumes than it needs.
 6. The quote adds up to the cent, and ordering more copies never makes a copy dearer.
+
+## Other rules that a user would notice
+- Printing is always on both sides, and a sheet with a blank back costs the same as a full one.
+- A foldout is printed on the front of its sheet, so the page before it may get a blank back.
+- Pages before the first chapter stay together, and may be a volume of their own.
+- A later volume gets no extra title page.
+- A spine is left bare if no wording is given. Otherwise each of several volumes gets "Vol. N" after
+  the wording, and that's charged for too. Nothing checks that the wording fits on the spine.
+- A character is what a person sees as one, so an accent isn't extra. Invisible ones are free.
+- The discount covers a copy's whole price, and the rush percentage is taken after it. Each is rounded
+  to the cent on one copy, with half a cent rounded up. A flat rush fee isn't discounted.
+- Reaching a discount tier can make a larger order cheaper in total than a smaller one.
+- Prices and percentages have at most two decimal places, and thicknesses three. More are refused and
+  not rounded. There's no currency sign or tax.
+- An unknown field in the price list is refused.
+- A page list has at most 1,000,000 pages, so that a mistyped range can't use up the memory. A
+  thickness is at most 10,000 mm, so that sums can't overflow, and paper's is more than 0.
