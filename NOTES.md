@@ -18,6 +18,8 @@
 6. The quote adds up to the cent, and ordering more copies never makes a copy dearer.
 
 ## Other rules that a user would notice
+- A line of the page list, and so a comment, ends at any of Unicode's line breaks: LF, CR LF, a bare CR,
+  a vertical tab, a form feed, U+0085, U+2028 or U+2029.
 - Printing is always on both sides, and a sheet with a blank back costs the same as a full one.
 - A foldout is printed on the front of its sheet, so the page before it may get a blank back.
 - Pages before the first chapter stay together, and may be a volume of their own.

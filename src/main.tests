@@ -75,6 +75,22 @@ test "--sheets lists each volume's sheets before the quote" with scenarios {
   })
 }
 
+test "a page list with bare carriage returns is quoted in full" with scenarios {
+  expected = """
+    Volume 1: pages 1-9, 5 sheets, 1 blank side, 5.5 mm thick
+
+    Black-and-white sheets   2 x 0.12   0.24
+    Color sheets             3 x 0.75   2.25
+    Covers                  1 x 38.00  38.00
+    Each copy                          40.49
+    Total for 1 copy                   40.49
+    """
+  with_tool(() => {
+    write_file("thesis.txt", "1-5 # x\r6-9 color\r")
+    expect run_command(cloth) == CommandResult { stdout: "{expected}\n" }
+  })
+}
+
 test "a page list that can't be read exits with 2" with scenarios {
   with_tool(() => {
     expect run_command(cloth.replace("thesis.txt", "x")) == failure(2, "x: no such file or folder")

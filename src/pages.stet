@@ -1,4 +1,5 @@
 // A thesis's pages, and the text format that lists them.
+import ./lines
 
 // `number` is the page's position in the PDF, and not the number that's printed on it.
 pub data Page {
@@ -38,7 +39,7 @@ pub PageListError is Shown {
 // to list every page from 1 on, so that a forgotten line can't make a quote too low.
 pub fn parse(text: Str) -> List<Page> {
   var pages = List<Page>()
-  for index, line in text.lines() {
+  for index, line in lines.split(text) {
     (entry, _) = line.cut('#')
     listed = parse_entry(entry, pages.size + 1) catch mistake {
       fail PageListError { line: index + 1, mistake }

@@ -19,6 +19,12 @@ fn is_refused(text: Str, line: Int, mistake: Mistake) -> Bool {
   false
 }
 
+test "a comment ends with its line, whichever line break that has" {
+  end = each("\n", "\r\n", "\r", "\u{b}", "\u{c}", "\u{85}", "\u{2028}", "\u{2029}")
+  expect parse("1-5 # x{end}6-9 color{end}") == parse("1-5\n6-9 color")
+  expect is_refused("1-5 # x{end}{end}7", 3, :out_of_order(expected: 6, found: 7))
+}
+
 test "a page that's skipped or repeated is refused" {
   expect is_refused("2-5", 1, :out_of_order(expected: 1, found: 2))
   expect is_refused("0-5", 1, :out_of_order(expected: 1, found: 0))
