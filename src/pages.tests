@@ -54,7 +54,32 @@ test "a list reads back as it was written" (marks: List<(Bool, Bool, Bool)>) {
   expect parse(text) == expected
 }
 
-test "any text is read or refused, without a panic" (text: Text) {
+// The pieces of a page list, in any order. Random text alone almost never has a page in it.
+type Piece = next_page | word(Word) | other(Text)
+
+table Word | text: Str {
+  dash     | "-"
+  space    | " "
+  comment  | " # "
+  color    | " color"
+  chapter  | " chapter"
+  lf       | "\n"
+  cr       | "\r"
+}
+
+test "any text is read or refused, without a panic" (pieces: List<Piece>) {
+  var text = "", number = 0
+  for piece in pieces {
+    match piece {
+      :next_page => {
+        number += 1
+        text.add("\n{number}")
+      }
+      :word(word) => text.add(word.text)
+      :other(other) => text.add(other)
+    }
+  }
+
   pages = parse(text) catch _ { return }
   for index, page in pages { expect page.number == index + 1 }
 }
