@@ -5,7 +5,9 @@ import ./lettering
 import ./pages { Page }
 import ./sheets { Sheet, has_no_needless_blank, is_laid_out_well, pages_in }
 import ./totals { Totals, adds_up }
-import ./volumes { Block, Millimeters, Thicknesses, breaks_at_chapters, microns, sheets_in }
+import ./volumes {
+  Block, Millimeters, Thicknesses, breaks_at_chapters, is_fewest, microns, sheets_in,
+}
 
 // `paper`, `cover` and `rush` are names in the price list, and `spine` is the wording to letter.
 pub data Order {
@@ -43,6 +45,12 @@ pub fn quote(thesis: [Page], bindery: Bindery, order: Order) -> Quote {
   claim if succeeds { breaks_at_chapters(blocks_of(result)) }
   claim if succeeds {
     every volume in result.volumes { is_bindable(volume, bindery, order) }
+  }
+
+  // No way of dividing it that the binder can take has fewer volumes, and so fewer covers.
+  claim if succeeds {
+    sizes_for(bindery, order) is some(sizes)
+      and is_fewest(blocks_of(result), sheets_of(result), sizes, sizes.max.units)
   }
 
   // The bill is for just what's in those volumes, and it adds up.
@@ -114,6 +122,15 @@ pub proof fn larger_order_is_no_dearer_per_copy(
 
 spec fn blocks_of(quoted: Quote) -> [Block] { quoted.volumes.map(volume => volume.contents) }
 spec fn sheets_of(quoted: Quote) -> [Sheet] { sheets_in(blocks_of(quoted)) }
+
+spec fn sizes_for(bindery: Bindery, order: Order) -> Thicknesses? {
+  Thicknesses {
+    sheet: (try bindery.papers.get(order.paper)).thickness_mm,
+    foldout: bindery.foldout.thickness_mm,
+    cover: (try bindery.covers.get(order.cover)).thickness_mm,
+    max: bindery.max_thickness_mm,
+  }
+}
 
 // The stated thickness is what the price list's own figures add up to, and is within its maximum.
 spec fn is_bindable(volume: Volume, bindery: Bindery, order: Order) -> Bool {

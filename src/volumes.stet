@@ -1,6 +1,8 @@
 // Divides a book's sheets into volumes that the binder can take.
 import ./sheets { Sheet }
 
+part proofs/volumes
+
 pub type Millimeters = Decimal(3)
 
 // Ten meters is beyond any binder, and keeps a sum of thicknesses from overflowing.
@@ -49,10 +51,8 @@ pub fn Block.bound_thickness(self, sizes: Thicknesses) -> Millimeters {
 // Returns the fewest volumes that hold the sheets, divided only between chapters. Of such
 // divisions, it picks one whose thickest volume is as thin as it can be.
 pub fn divide(sheets: [Sheet], sizes: Thicknesses) -> List<Block> {
-  claim if succeeds { sheets_in(result) == sheets and breaks_at_chapters(result) }
-  claim if succeeds {
-    every volume in result { microns(volume.sheets, sizes) <= sizes.max.units }
-  }
+  claim if succeeds { is_division(result, sheets, sizes, sizes.max.units) }
+  claim if succeeds { is_fewest(result, sheets, sizes, sizes.max.units) }
 
   claim fails
     == any chapter in split_at_chapters(sheets) { microns(chapter.sheets, sizes) > sizes.max.units }
@@ -95,6 +95,7 @@ fn fill_if_within(
   max_volumes: Int,
 ) -> List<Block>? {
   proved require breaks_at_chapters(chapters)
+  proved require every chapter in chapters { is_unbroken(chapter.sheets) }
 
   if chapters.any(chapter => chapter.bound_thickness(sizes) > limit) { return none }
   volumes = fill(chapters, sizes, limit)
@@ -124,8 +125,9 @@ fn split_at_chapters(sheets: [Sheet]) -> List<Block> {
 fn fill(chapters: [Block], sizes: Thicknesses, limit: Millimeters) -> List<Block> {
   proved require breaks_at_chapters(chapters)
   proved require every chapter in chapters { microns(chapter.sheets, sizes) <= limit.units }
-  claim sheets_in(result) == sheets_in(chapters) and breaks_at_chapters(result)
-  claim every volume in result { microns(volume.sheets, sizes) <= limit.units }
+  proved require every chapter in chapters { is_unbroken(chapter.sheets) }
+  claim is_division(result, sheets_in(chapters), sizes, limit.units)
+  claim is_fewest(result, sheets_in(chapters), sizes, limit.units)
 
   var volumes = List<Block>()
   var current = Block { sheets: [] }, thickness: Millimeters = sizes.cover
@@ -138,10 +140,24 @@ fn fill(chapters: [Block], sizes: Thicknesses, limit: Millimeters) -> List<Block
       breaks_at_chapters(volumes + [current]) and thickness <= limit
     }
 
+    invariant are_full(volumes, sizes, limit.units)
+    invariant if volumes.size > 0 {
+      has_no_room(volumes[volumes.size - 1].sheets, current.sheets, sizes, limit.units)
+    }
+
     added = chapter.paper_thickness(sizes)
     if thickness + added > limit {
       volumes.push(replace(edit current, Block { sheets: [] }))
       thickness = sizes.cover
+      prove has_no_room(volumes[volumes.size - 1].sheets, chapter.sheets, sizes, limit.units)
+    } else if volumes.size > 0 {
+      proof stays_without_room(
+        volumes[volumes.size - 1].sheets,
+        current.sheets,
+        chapter.sheets,
+        sizes,
+        limit.units,
+      )
     }
 
     current.sheets.extend(chapter.sheets)
@@ -149,7 +165,23 @@ fn fill(chapters: [Block], sizes: Thicknesses, limit: Millimeters) -> List<Block
   }
 
   if not current.sheets.is_empty() { volumes.push(current) }
+  prove are_full(volumes, sizes, limit.units)
+  prove is_division(volumes, sheets_in(chapters), sizes, limit.units)
+  proof no_division_has_fewer(volumes, sheets_in(chapters), sizes, limit.units)
   volumes
+}
+
+// These volumes hold just the sheets, break only at chapters, and are each within `limit` microns.
+pub spec fn is_division(volumes: [Block], sheets: [Sheet], sizes: Thicknesses, limit: Int) -> Bool {
+  sheets_in(volumes) == sheets
+    and breaks_at_chapters(volumes)
+    and every volume in volumes { microns(volume.sheets, sizes) <= limit }
+}
+
+pub spec fn is_fewest(volumes: [Block], sheets: [Sheet], sizes: Thicknesses, limit: Int) -> Bool {
+  every other: List<Block> {
+    if is_division(other, sheets, sizes, limit) { volumes.size <= other.size }
+  }
 }
 
 pub spec fn sheets_in(blocks: [Block]) -> [Sheet] { blocks.flat_map(block => block.sheets) }
