@@ -6,7 +6,7 @@ import ./pages { Page }
 import ./sheets { Sheet, has_no_needless_blank, is_laid_out_well, pages_in }
 import ./totals { Totals, adds_up }
 import ./volumes {
-  Block, Millimeters, Thicknesses, breaks_at_chapters, is_fewest, microns, sheets_in,
+  Block, Millimeters, Thicknesses, breaks_at_chapters, is_fewest, is_thinnest, microns, sheets_in,
 }
 
 // `paper`, `cover` and `rush` are names in the price list, and `spine` is the wording to letter.
@@ -48,9 +48,11 @@ pub fn quote(thesis: [Page], bindery: Bindery, order: Order) -> Quote {
   }
 
   // No way of dividing it that the binder can take has fewer volumes, and so fewer covers.
+  // Nor does any with as many volumes make the thickest one thinner.
   claim if succeeds {
     sizes_for(bindery, order) is some(sizes)
       and is_fewest(blocks_of(result), sheets_of(result), sizes, sizes.max.units)
+      and is_thinnest(blocks_of(result), sheets_of(result), sizes)
   }
 
   // The bill is for just what's in those volumes, and it adds up.

@@ -53,12 +53,16 @@ pub fn Block.bound_thickness(self, sizes: Thicknesses) -> Millimeters {
 pub fn divide(sheets: [Sheet], sizes: Thicknesses) -> List<Block> {
   claim if succeeds { is_division(result, sheets, sizes, sizes.max.units) }
   claim if succeeds { is_fewest(result, sheets, sizes, sizes.max.units) }
+  claim if succeeds { is_thinnest(result, sheets, sizes) }
 
+  // A book is refused only if there's no way to bind it, which is when one chapter is too thick.
+  claim if fails { has_no_division(sheets, sizes, sizes.max.units) }
   claim fails
     == any chapter in split_at_chapters(sheets) { microns(chapter.sheets, sizes) > sizes.max.units }
 
   chapters = split_at_chapters(sheets)
   if chapters.first_where(chapter => chapter.bound_thickness(sizes) > sizes.max) is some(chapter) {
+    proof thick_chapter_rules_out_division(chapters, sizes, sizes.max.units)
     fail ChapterTooThick {
       first_page: chapter.first_page(),
       last_page: chapter.last_page(),
@@ -74,6 +78,9 @@ pub fn divide(sheets: [Sheet], sizes: Thicknesses) -> List<Block> {
   var low = 0, high = sizes.max.units
   while low < high {
     invariant 0 <= low <= high <= sizes.max.units
+    invariant is_division(best, sheets, sizes, high)
+    invariant is_fewest(best, sheets, sizes, sizes.max.units)
+    invariant low == 0 or needs_more_than(best.size, sheets, sizes, low - 1)
 
     middle = (low + high) / 2
     if fill_if_within(chapters, sizes, Millimeters.units(middle), best.size) is some(volumes) {
@@ -84,6 +91,7 @@ pub fn divide(sheets: [Sheet], sizes: Thicknesses) -> List<Block> {
     }
   }
 
+  proof lowest_limit_is_thinnest(best, sheets, sizes, low)
   best
 }
 
@@ -96,7 +104,13 @@ fn fill_if_within(
 ) -> List<Block>? {
   proved require breaks_at_chapters(chapters)
   proved require every chapter in chapters { is_unbroken(chapter.sheets) }
+  claim if result is some(volumes) {
+    is_division(volumes, sheets_in(chapters), sizes, limit.units) and volumes.size <= max_volumes
+  } else {
+    needs_more_than(max_volumes, sheets_in(chapters), sizes, limit.units)
+  }
 
+  proof thick_chapter_rules_out_division(chapters, sizes, limit.units)
   if chapters.any(chapter => chapter.bound_thickness(sizes) > limit) { return none }
   volumes = fill(chapters, sizes, limit)
   if volumes.size <= max_volumes { volumes } else { none }
@@ -182,6 +196,21 @@ pub spec fn is_fewest(volumes: [Block], sheets: [Sheet], sizes: Thicknesses, lim
   every other: List<Block> {
     if is_division(other, sheets, sizes, limit) { volumes.size <= other.size }
   }
+}
+
+// If as many volumes, or fewer, can be within some limit, then these are within it too.
+pub spec fn is_thinnest(volumes: [Block], sheets: [Sheet], sizes: Thicknesses) -> Bool {
+  every other: List<Block> {
+    every limit: Int {
+      if other.size <= volumes.size and is_division(other, sheets, sizes, limit) {
+        every volume in volumes { microns(volume.sheets, sizes) <= limit }
+      }
+    }
+  }
+}
+
+pub spec fn has_no_division(sheets: [Sheet], sizes: Thicknesses, limit: Int) -> Bool {
+  every volumes: List<Block> { not is_division(volumes, sheets, sizes, limit) }
 }
 
 pub spec fn sheets_in(blocks: [Block]) -> [Sheet] { blocks.flat_map(block => block.sheets) }

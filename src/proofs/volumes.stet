@@ -1,4 +1,5 @@
-// Why filling each volume in turn makes the fewest.
+// Why filling each volume in turn makes the fewest, and why the search for a limit finds the
+// lowest.
 part of volumes
 
 // No volume has room for the chapter that opens the next one.
@@ -113,5 +114,77 @@ proof fn no_division_has_fewer(full: [Block], sheets: [Sheet], sizes: Thicknesse
     if is_division(other, sheets, sizes, limit) { full.size <= other.size }
   } by {
     full_volumes_are_fewest(full, other, sheets, 0, sizes, limit)
+  }
+}
+
+spec fn needs_more_than(count: Int, sheets: [Sheet], sizes: Thicknesses, limit: Int) -> Bool {
+  every volumes: List<Block> {
+    if is_division(volumes, sheets, sizes, limit) { volumes.size > count }
+  }
+}
+
+proof fn lowest_limit_is_thinnest(best: [Block], sheets: [Sheet], sizes: Thicknesses, lowest: Int) {
+  require is_division(best, sheets, sizes, lowest)
+  require lowest == 0 or needs_more_than(best.size, sheets, sizes, lowest - 1)
+  claim is_thinnest(best, sheets, sizes)
+
+  prove every other: List<Block> {
+    every limit: Int {
+      if other.size <= best.size and best.size > 0 and is_division(other, sheets, sizes, limit) {
+        lowest <= limit
+      }
+    }
+  } by {
+    first_volume_comes_off(best, sheets, sizes, lowest)
+    prove other.size > 0
+    part_is_no_thicker(other[0].sheets, 0, 0, sizes)
+    prove if limit < lowest { is_division(other, sheets, sizes, lowest - 1) }
+  }
+}
+
+// Sheets with no chapter break among them end up in one volume, however the book is divided.
+proof fn unbroken_sheets_fit(
+  volumes: [Block],
+  sheets: [Sheet],
+  from: Int,
+  to: Int,
+  sizes: Thicknesses,
+  limit: Int,
+) {
+  require is_division(volumes, sheets, sizes, limit)
+  require 0 <= from < to <= sheets.size, is_unbroken(sheets[from..to])
+  decreases volumes.size
+  claim microns(sheets[from..to], sizes) <= limit
+
+  first_volume_comes_off(volumes, sheets, sizes, limit)
+  end = volumes[0].sheets.size
+  if end <= from {
+    prove sheets[end..][from - end..to - end] == sheets[from..to]
+    unbroken_sheets_fit(volumes[1..], sheets[end..], from - end, to - end, sizes, limit)
+  } else {
+    prove if end < to { not sheets[from..to][end - from].front.starts_chapter }
+    prove volumes[0].sheets[from..to] == sheets[from..to]
+    part_is_no_thicker(volumes[0].sheets, from, to, sizes)
+  }
+}
+
+proof fn thick_chapter_rules_out_division(chapters: [Block], sizes: Thicknesses, limit: Int) {
+  require breaks_at_chapters(chapters), every chapter in chapters { is_unbroken(chapter.sheets) }
+  claim if any chapter in chapters { microns(chapter.sheets, sizes) > limit } {
+    has_no_division(sheets_in(chapters), sizes, limit)
+  }
+
+  if chapters.find_where(chapter => microns(chapter.sheets, sizes) > limit) is some(at) {
+    sheets = sheets_in(chapters)
+    from = sheets_in(chapters[..at]).size
+    to = from + chapters[at].sheets.size
+    prove chapters == chapters[..at] + [chapters[at]] + chapters[at + 1..]
+    prove sheets == sheets_in(chapters[..at]) + chapters[at].sheets + sheets_in(chapters[at + 1..])
+    prove sheets[from..to] == chapters[at].sheets
+    prove every volumes: List<Block> {
+      if is_division(volumes, sheets, sizes, limit) { microns(sheets[from..to], sizes) <= limit }
+    } by {
+      unbroken_sheets_fit(volumes, sheets, from, to, sizes, limit)
+    }
   }
 }
