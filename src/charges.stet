@@ -32,6 +32,7 @@ fn count_of(sheets: [Sheet], item: Item) -> Int { sheets.count(sheet => item_for
 
 // Returns a charge for each of the four kinds of sheet, even if there are none of that kind.
 pub fn for_printing(sheets: [Sheet], paper: Paper, foldout: Paper) -> List<Charge> {
+  claim if succeeds { itemizes_printing(result, sheets, paper, foldout) }
   claim if succeeds { cents_in(result) == printing_cents(sheets, paper, foldout) }
   claim if succeeds and pages_in(sheets).all(page => not page.is_color) {
     has_no_color_charge(result)
@@ -55,6 +56,33 @@ pub fn total(charges: [Charge]) -> Price {
 }
 
 pub spec fn cents_in(charges: [Charge]) -> Int { charges.sum(line => line.amount.units) }
+
+pub spec fn bills_for(line: Charge, item: Item, quantity: Int, unit_price: Price) -> Bool {
+  line.item == item
+    and line.quantity == quantity
+    and line.unit_price == unit_price
+    and line.amount.units == quantity * unit_price.units
+}
+
+// There's a line for each kind of sheet, with the number of those and the price of one.
+pub spec fn itemizes_printing(
+  lines: [Charge],
+  sheets: [Sheet],
+  paper: Paper,
+  foldout: Paper,
+) -> Bool {
+  [black, color, black_foldout, color_foldout] = lines else return false
+  bills_for(black, :black_sheet, tally(sheets, false, false), paper.black)
+    and bills_for(color, :color_sheet, tally(sheets, false, true), paper.color)
+    and bills_for(black_foldout, :black_foldout, tally(sheets, true, false), foldout.black)
+    and bills_for(color_foldout, :color_foldout, tally(sheets, true, true), foldout.color)
+}
+
+spec fn tally(sheets: [Sheet], is_foldout: Bool, has_color: Bool) -> Int {
+  sheets.count(sheet => {
+    sheet.front.is_foldout == is_foldout and pages_on(sheet).any(page => page.is_color) == has_color
+  })
+}
 
 pub spec fn has_no_color_charge(charges: [Charge]) -> Bool {
   every line in charges {

@@ -1,6 +1,8 @@
 // The library's main call, which lays out a thesis and prices its copies.
 import ./bindery { Bindery, Copies, Rush }
-import ./charges { Charge, cents_in, has_no_color_charge, printing_cents }
+import ./charges {
+  Charge, bills_for, cents_in, has_no_color_charge, itemizes_printing, printing_cents,
+}
 import ./lettering
 import ./pages { Page }
 import ./sheets { Sheet, has_no_needless_blank, is_laid_out_well, pages_in }
@@ -60,6 +62,15 @@ pub fn quote(thesis: [Page], bindery: Bindery, order: Order) -> Quote {
   claim if succeeds { result.totals.subtotal.units == cents_in(result.charges) }
   claim if succeeds { applies_discount_and_rush(result.totals, bindery, order) }
 
+  // Each line has the right quantity and unit price, and each spine is counted as it's lettered.
+  claim if succeeds { itemizes_contents(result, bindery, order) }
+  claim if succeeds {
+    every i, volume in result.volumes {
+      volume.spine == lettering.spine_for(order.spine, i + 1, result.volumes.size)
+        and volume.characters == lettering.count_characters(volume.spine)
+    }
+  }
+
   // A student whose thesis has no color is never charged for any.
   claim if succeeds and thesis.all(page => not page.is_color) {
     has_no_color_charge(result.charges)
@@ -96,6 +107,11 @@ fn bind(blocks: [Block], sizes: Thicknesses, wording: Str) -> List<Volume> {
   claim result.map(volume => volume.contents) == blocks
   claim every volume in result {
     volume.thickness.units == microns(volume.contents.sheets, sizes)
+  }
+
+  claim every i, volume in result {
+    volume.spine == lettering.spine_for(wording, i + 1, result.size)
+      and volume.characters == lettering.count_characters(volume.spine)
   }
 
   List.filled_by(blocks.size, index => {
@@ -163,4 +179,15 @@ spec fn charges_for_contents(quoted: Quote, bindery: Bindery, order: Order) -> B
     == printing_cents(sheets_of(quoted), paper, bindery.foldout)
       + quoted.volumes.size * cover.price.units
       + quoted.volumes.sum(volume => volume.characters) * bindery.lettering_per_character.units
+}
+
+spec fn itemizes_contents(quoted: Quote, bindery: Bindery, order: Order) -> Bool {
+  paper = bindery.papers.get(order.paper) else return false
+  cover = bindery.covers.get(order.cover) else return false
+  lines = quoted.charges
+  characters = quoted.volumes.sum(volume => volume.characters)
+  lines.size == 6
+    and itemizes_printing(lines[..4], sheets_of(quoted), paper, bindery.foldout)
+    and bills_for(lines[4], :cover, quoted.volumes.size, cover.price)
+    and bills_for(lines[5], :lettering, characters, bindery.lettering_per_character)
 }
