@@ -1,6 +1,6 @@
 // The lines of the bill for one copy.
 import ./bindery { Paper }
-import ./money { Price }
+import ./money { Price, fits }
 import ./sheets { Sheet, pages_in, pages_on }
 
 pub table Item  | label: Str {
@@ -32,6 +32,7 @@ fn count_of(sheets: [Sheet], item: Item) -> Int { sheets.count(sheet => item_for
 
 // Returns a charge for each of the four kinds of sheet, even if there are none of that kind.
 pub fn for_printing(sheets: [Sheet], paper: Paper, foldout: Paper) -> List<Charge> {
+  claim if fits(printing_cents(sheets, paper, foldout)) { succeeds }
   claim if succeeds { itemizes_printing(result, sheets, paper, foldout) }
   claim if succeeds { cents_in(result) == printing_cents(sheets, paper, foldout) }
   claim if succeeds and pages_in(sheets).all(page => not page.is_color) {
@@ -49,6 +50,7 @@ pub fn for_printing(sheets: [Sheet], paper: Paper, foldout: Paper) -> List<Charg
 
 pub fn total(charges: [Charge]) -> Price {
   claim if succeeds { result.units == cents_in(charges) }
+  claim succeeds == fits(cents_in(charges))
 
   var sum: Price = 0
   for line in charges { sum = money.add(sum, line.amount) }

@@ -12,6 +12,7 @@ pub TooLarge is Shown {
 
 pub fn add(a: Price, b: Price) -> Price {
   claim if succeeds { result.units == a.units + b.units }
+  claim succeeds == fits(a.units + b.units)
 
   Money.units(a.units.checked_add(b.units) else fail TooLarge {})
 }
@@ -19,6 +20,7 @@ pub fn add(a: Price, b: Price) -> Price {
 pub fn times(price: Price, quantity: Int) -> Price {
   require quantity >= 0
   claim if succeeds { result.units == price.units * quantity }
+  claim succeeds == fits(price.units * quantity)
 
   Money.units(price.units.checked_mul(quantity) else fail TooLarge {})
 }
@@ -26,9 +28,13 @@ pub fn times(price: Price, quantity: Int) -> Price {
 // Returns that percentage of the price, to the nearest cent, with half a cent rounded up.
 pub fn share(price: Price, percent: Percent) -> Price {
   claim if succeeds { result.units == share_in_cents(price.units, percent) }
+  claim succeeds == fits(share_in_cents(price.units, percent))
 
   price.mul_div(percent.units, 10_000, :half_up) else fail TooLarge {}
 }
+
+// The most that a price can be is about 92 quadrillion.
+pub spec fn fits(cents: Int) -> Bool { cents < 1 << 63 }
 
 pub spec fn share_in_cents(cents: Int, percent: Percent) -> Int {
   (cents * percent.units + 5_000) / 10_000

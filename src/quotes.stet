@@ -4,11 +4,13 @@ import ./charges {
   Charge, bills_for, cents_in, has_no_color_charge, itemizes_printing, printing_cents,
 }
 import ./lettering
+import ./money { TooLarge, fits }
 import ./pages { Page }
 import ./sheets { Sheet, has_no_needless_blank, is_laid_out_well, pages_in }
-import ./totals { Totals, adds_up }
+import ./totals { Totals, adds_up, undiscounted_cents }
 import ./volumes {
-  Block, Millimeters, Thicknesses, breaks_at_chapters, is_fewest, is_thinnest, microns, sheets_in,
+  Block, Millimeters, Thicknesses, breaks_at_chapters, has_no_division, is_fewest, is_thinnest,
+  microns, sheets_in,
 }
 
 // `paper`, `cover` and `rush` are names in the price list, and `spine` is the wording to letter.
@@ -33,6 +35,15 @@ pub NoPages is Shown {
 }
 
 pub fn quote(thesis: [Page], bindery: Bindery, order: Order) -> Quote {
+  // An order that the bindery can make is quoted, unless its price is too large to work out.
+  claim can_make(sheets.impose(thesis), bindery, order) == (succeeds or fails TooLarge {})
+  claim if fails TooLarge {}
+      and sizes_for(bindery, order) is some(sizes)
+      and volumes.divide(sheets.impose(thesis), sizes) returns blocks
+      and bind(blocks, sizes, order.spine) returns bound {
+    is_too_dear(bound, bindery, order)
+  }
+
   // Every page appears once, in order.
   claim if succeeds { pages_in(sheets_of(result)) == thesis }
 
@@ -58,7 +69,10 @@ pub fn quote(thesis: [Page], bindery: Bindery, order: Order) -> Quote {
   }
 
   // The bill is for just what's in those volumes, and it adds up.
-  claim if succeeds { charges_for_contents(result, bindery, order) }
+  claim if succeeds {
+    cents_for(result.volumes, bindery, order) == cents_in(result.charges)
+  }
+
   claim if succeeds { result.totals.subtotal.units == cents_in(result.charges) }
   claim if succeeds { applies_discount_and_rush(result.totals, bindery, order) }
 
@@ -136,6 +150,14 @@ pub proof fn larger_order_is_no_dearer_per_copy(
       and quote(thesis, bindery, Order { ..order, copies: more }) returns large {
     large.totals.per_copy <= small.totals.per_copy
   }
+
+  if quote(thesis, bindery, order) returns small
+      and quote(thesis, bindery, Order { ..order, copies: more }) returns large {
+    prove small.volumes == large.volumes
+    prove small.totals.subtotal == large.totals.subtotal
+    prove small.totals.discount_percent <= large.totals.discount_percent
+    prove small.totals.discount <= large.totals.discount
+  }
 }
 
 spec fn blocks_of(quoted: Quote) -> [Block] { quoted.volumes.map(volume => volume.contents) }
@@ -148,6 +170,25 @@ spec fn sizes_for(bindery: Bindery, order: Order) -> Thicknesses? {
     cover: (try bindery.covers.get(order.cover)).thickness_mm,
     max: bindery.max_thickness_mm,
   }
+}
+
+spec fn rush_for(bindery: Bindery, order: Order) -> Rush? {
+  name = order.rush else return Rush { percent: 0, per_order: 0 }
+  bindery.rush.get(name)
+}
+
+// There's something to bind, the bindery offers what's ordered, and some division is thin enough.
+spec fn can_make(book: [Sheet], bindery: Bindery, order: Order) -> Bool {
+  sizes = sizes_for(bindery, order) else return false
+  book.size > 0
+    and rush_for(bindery, order) is not none
+    and not has_no_division(book, sizes, sizes.max.units)
+}
+
+spec fn is_too_dear(bound: [Volume], bindery: Bindery, order: Order) -> Bool {
+  subtotal = cents_for(bound, bindery, order) else return false
+  rush = rush_for(bindery, order) else return false
+  not fits(undiscounted_cents(subtotal, order.copies, rush))
 }
 
 // The stated thickness is what the price list's own figures add up to, and is within its maximum.
@@ -167,18 +208,16 @@ spec fn is_bindable(volume: Volume, bindery: Bindery, order: Order) -> Bool {
 }
 
 spec fn applies_discount_and_rush(amounts: Totals, bindery: Bindery, order: Order) -> Bool {
-  name = order.rush
-    else return adds_up(amounts, order.copies, bindery.discounts, Rush { percent: 0, per_order: 0 })
-  bindery.rush.get(name) is some(rush) and adds_up(amounts, order.copies, bindery.discounts, rush)
+  rush_for(bindery, order) is some(rush) and adds_up(amounts, order.copies, bindery.discounts, rush)
 }
 
-spec fn charges_for_contents(quoted: Quote, bindery: Bindery, order: Order) -> Bool {
-  paper = bindery.papers.get(order.paper) else return false
-  cover = bindery.covers.get(order.cover) else return false
-  cents_in(quoted.charges)
-    == printing_cents(sheets_of(quoted), paper, bindery.foldout)
-      + quoted.volumes.size * cover.price.units
-      + quoted.volumes.sum(volume => volume.characters) * bindery.lettering_per_character.units
+// What one copy of these volumes costs, before any discount or rush.
+spec fn cents_for(bound: [Volume], bindery: Bindery, order: Order) -> Int? {
+  paper = try bindery.papers.get(order.paper)
+  cover = try bindery.covers.get(order.cover)
+  printing_cents(sheets_in(bound.map(volume => volume.contents)), paper, bindery.foldout)
+    + bound.size * cover.price.units
+    + bound.sum(volume => volume.characters) * bindery.lettering_per_character.units
 }
 
 spec fn itemizes_contents(quoted: Quote, bindery: Bindery, order: Order) -> Bool {

@@ -1,6 +1,6 @@
 // Takes one copy's charges to the order's total, by way of the discount and the rush fees.
 import ./bindery { Copies, Discount, DiscountPercent, Rush }
-import ./money { Percent, Price, share_in_cents }
+import ./money { Percent, Price, fits, share_in_cents }
 
 // The discount and the percentage for a rush are worked out on one copy, so that every copy has the
 // same price in whole cents.
@@ -28,6 +28,7 @@ fn discount_for(copies: Copies, tiers: [Discount]) -> DiscountPercent {
 }
 
 pub fn work_out(subtotal: Price, copies: Copies, tiers: [Discount], rush: Rush) -> Totals {
+  claim if fits(undiscounted_cents(subtotal.units, copies, rush)) { succeeds }
   claim if succeeds {
     result.subtotal == subtotal and adds_up(result, copies, tiers, rush)
   }
@@ -60,6 +61,11 @@ spec fn is_best_discount(percent: Percent, copies: Int, tiers: [Discount]) -> Bo
   (every tier in tiers { copies < tier.min_copies or tier.percent <= percent })
     and (percent == 0
       or any tier in tiers { copies >= tier.min_copies and tier.percent == percent })
+}
+
+// What the whole order would cost with no discount.
+pub spec fn undiscounted_cents(subtotal: Int, copies: Int, rush: Rush) -> Int {
+  (subtotal + share_in_cents(subtotal, rush.percent)) * copies + rush.per_order.units
 }
 
 pub spec fn adds_up(totals: Totals, copies: Int, tiers: [Discount], rush: Rush) -> Bool {
