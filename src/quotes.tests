@@ -2,6 +2,7 @@ import ./bindery as price_list { NotOffered }
 import ./charges { Item }
 import ./money
 import ./pages
+import ./samples { Sample, sheets_for }
 import ./volumes { ChapterTooThick }
 
 const example: [u8] = embed "../example/bindery.json"
@@ -64,4 +65,85 @@ test "an order that can't be made is refused" {
 
   expect quote_for("1-501", cloth) fails ChapterTooThick { thickness: 30.1, .. }
   expect quote_for("1", Order { ..cloth, copies: Int.max_value() }) fails money.TooLarge {}
+}
+
+// Returns the fewest volumes that the sample can have, and the least that the thickest can measure.
+// It tries every place where the last volume could start, for each number of volumes in turn.
+fn best_division(sample: Sample) -> (Int, Int) {
+  chapters = sample.chapter_microns()
+  var thickest =
+    List.filled_by(chapters.size + 1, end => sample.cover_microns + chapters[..end].sum())
+  var count = 1
+  while thickest[chapters.size] > sample.max_microns() {
+    count += 1
+    for end in reverse 1..=chapters.size {
+      for start in 0..end {
+        last = sample.cover_microns + chapters[start..end].sum()
+        thickest[end] = min(thickest[end], max(thickest[start], last))
+      }
+    }
+  }
+
+  (count, thickest[chapters.size])
+}
+
+fn nearest_cent(cents: Int, hundredths_of_percent: Int) -> Int {
+  exact = cents * hundredths_of_percent
+  exact / 10_000 + Int(exact % 10_000 >= 5_000)
+}
+
+// The claims are only as right as their spec functions, and this shares nothing with those.
+test "any order is quoted as a plain model works it out" (sample: Sample) {
+  quoted = quote(sample.thesis(), sample.bindery(), sample.order())
+  (count, thickest) = best_division(sample)
+  expect quoted.volumes.size == count
+  expect quoted.volumes.map(volume => volume.thickness.units).max() == thickest
+
+  wording = sample.wording
+  var characters = 0
+  for index, volume in quoted.volumes {
+    number = if count > 1 and wording.characters > 0 { " Vol. {index + 1}" } else { "" }
+    expect volume.spine == wording.lettered + number
+    characters += wording.characters + number.replace(" ", "").size
+  }
+
+  printing = sample.chapters.flat_map(chapter => sheets_for(chapter)).sum(sheet => {
+    if sheet.is_color { sample.stock(sheet).color } else { sample.stock(sheet).black }
+  })
+
+  subtotal = printing + count * sample.cover_price + characters * sample.character_price
+  reached = sample.tiers.filter(tier => tier.0 <= sample.copies).map(tier => tier.1)
+  discounted = subtotal - nearest_cent(subtotal, reached.max() else 0)
+  (rush_percent, rush_fee) = sample.rush else (0, 0)
+  per_copy = discounted + nearest_cent(discounted, rush_percent)
+  expect quoted.totals.subtotal.units == subtotal
+  expect quoted.totals.total.units == per_copy * sample.copies + rush_fee
+}
+
+test "a chapter that just fits is quoted, and one that's a micron too thick is refused" (
+  sample: Sample,
+) {
+  var prices = Sample { ..sample, spare: 0 }.bindery()
+  expect quote(sample.thesis(), prices, sample.order()) succeeds
+
+  prices.max_thickness_mm -= 0.001
+  expect quote(sample.thesis(), prices, sample.order()) fails ChapterTooThick { .. }
+}
+
+test "any pages and prices give a quote or a refusal, without a panic" (
+  thesis: List<Page>,
+  prices: Bindery,
+  paper: price_list.Paper,
+  cover: price_list.Cover,
+  copies: Copies,
+  spine: Text,
+) {
+  offering = Bindery {
+    ..prices,
+    papers: Map.of_pairs([("bond", paper)]),
+    covers: Map.of_pairs([("cloth", cover)]),
+  }
+
+  quoted = quote(thesis, offering, Order { ..cloth, copies, spine }) catch _ { return }
+  expect quoted.volumes.all(volume => volume.thickness <= prices.max_thickness_mm)
 }

@@ -1,0 +1,127 @@
+// Generated orders that can always be quoted, for the tests of the quote, the report and the
+// command. A Sample holds only plain numbers, so that a test can work out its own answer from them.
+import ./bindery { Bindery, Cover, Discount, Paper, Rush }
+import ./money { Money, Percent }
+import ./pages { Page }
+import ./quotes { Order }
+import ./volumes { Millimeters }
+
+pub type Cents = Int where 0 <= it <= 250_000
+pub type Microns = Int where 1 <= it <= 900
+pub type Count = Int where 1 <= it <= 12
+pub type Hundredths = Int where 0 <= it <= 10_000
+
+pub data Marks { is_color: Bool, is_foldout: Bool }
+pub data Stock { microns: Microns, black: Cents, color: Cents }
+pub type Chapter = List<Marks> where 1 <= it.size <= 9
+pub type Chapters = List<Chapter> where 1 <= it.size <= 24
+
+// What's typed, what's lettered, and its characters as counted by hand.
+pub table Wording | typed: Str      | lettered: Str   | characters: Int {
+  bare            | ""              | ""              | 0
+  spaces          | " \t"           | ""              | 0
+  padded          | " A.  Roy "     | "A. Roy"        | 5
+  accented        | "Zoe\u{308} 王" | "Zoe\u{308} 王" | 4
+}
+
+// `spare` is how much thicker a volume may be than the thickest chapter in its cover.
+pub data Sample {
+  chapters: Chapters,
+  has_front_matter: Bool,
+  paper: Stock,
+  foldout: Stock,
+  cover_microns: Int where 0 <= it <= 6_000,
+  spare: Int where 0 <= it <= 9_000,
+  cover_price: Cents,
+  character_price: Cents,
+  tiers: List<(Count, Hundredths)>,
+  rush: (Hundredths, Cents)?,
+  copies: Count,
+  wording: Wording,
+}
+
+// Returns whether each of the chapter's sheets is a foldout, and whether it has color.
+pub fn sheets_for(chapter: [Marks]) -> List<Marks> {
+  var sheets = List<Marks>(), has_free_back = false
+  for page in chapter {
+    if has_free_back and not page.is_foldout {
+      if page.is_color { sheets[sheets.size - 1].is_color = true }
+      has_free_back = false
+    } else {
+      sheets.push(page)
+      has_free_back = not page.is_foldout
+    }
+  }
+
+  sheets
+}
+
+pub fn Sample.stock(self, sheet: Marks) -> Stock {
+  if sheet.is_foldout { @foldout } else { @paper }
+}
+
+pub fn Sample.chapter_microns(self) -> List<Int> {
+  @chapters.map(chapter => sheets_for(chapter).sum(sheet => @stock(sheet).microns))
+}
+
+pub fn Sample.max_microns(self) -> Int {
+  @cover_microns + (@chapter_microns().max() else panic("there's a chapter")) + @spare
+}
+
+pub fn Sample.thesis(self) -> List<Page> {
+  var thesis = List<Page>()
+  for index, chapter in @chapters {
+    for offset, marks in chapter {
+      thesis.push(Page {
+        number: thesis.size + 1,
+        is_color: marks.is_color,
+        is_foldout: marks.is_foldout,
+        starts_chapter: offset == 0 and (index > 0 or not @has_front_matter),
+      })
+    }
+  }
+
+  thesis
+}
+
+fn paper_of(stock: Stock) -> Paper {
+  Paper {
+    thickness_mm: Millimeters.units(stock.microns),
+    black: Money.units(stock.black),
+    color: Money.units(stock.color),
+  }
+}
+
+pub fn Sample.bindery(self) -> Bindery {
+  cover = Cover {
+    thickness_mm: Millimeters.units(@cover_microns),
+    price: Money.units(@cover_price),
+  }
+
+  // The rush service is on offer even if it isn't ordered.
+  (percent, fee) = @rush else (5_000, 1_500)
+  Bindery {
+    max_thickness_mm: Millimeters.units(@max_microns()),
+    papers: Map.of_pairs([("bond", paper_of(@paper))]),
+    foldout: paper_of(@foldout),
+    covers: Map.of_pairs([("cloth", cover)]),
+    lettering_per_character: Money.units(@character_price),
+    discounts: @tiers.map(((min_copies, off)) => Discount {
+      min_copies,
+      percent: Percent.units(off),
+    }),
+    rush: Map.of_pairs([
+      ("fast", Rush { percent: Percent.units(percent), per_order: Money.units(fee) }),
+    ]),
+  }
+}
+
+pub fn Sample.order(self) -> Order {
+  Order {
+    paper: "bond",
+    cover: "cloth",
+    copies: @copies,
+    spine: @wording.typed,
+    rush: if @rush is none { none } else { "fast" },
+  }
+}
