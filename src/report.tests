@@ -1,0 +1,158 @@
+// These tests read what's printed as a student would, and check it against the quote and the
+// thesis.
+import ./pages { Page }
+import ./quotes
+import ./samples { Sample }
+
+fn quote_for(sample: Sample) -> Quote {
+  quotes.quote(sample.thesis(), sample.bindery(), sample.order())
+}
+
+fn number_in(word: Str) -> Int {
+  word.replace(",", "").to_int() else panic("{word} isn't a number")
+}
+
+fn cents_in(word: Str) -> Int {
+  expect word.cut('.').1?.size == 2
+  number_in(word.replace(".", ""))
+}
+
+// Reads "7.5" with 2 places as 750.
+fn scaled(word: Str, places: Int) -> Int {
+  (whole, fraction) = word.cut('.')
+  number_in(whole + (fraction else "").pad_end(places, '0'))
+}
+
+fn pages_of(volume: Volume) -> List<Page> {
+  var found = List<Page>()
+  for sheet in volume.contents.sheets {
+    found.push(sheet.front)
+    if sheet.back is some(back) { found.push(back) }
+  }
+
+  found
+}
+
+// Returns the lines about the volumes, and those of the bill.
+fn printed_for(sample: Sample) -> (List<Text>, List<Text>) {
+  text = summary(quote_for(sample), sample.order())
+  [top, bottom] = text.split_text("\n\n") else panic("there's one empty line")
+  (top.lines().map(line => copy line), bottom.lines().map(line => copy line))
+}
+
+test "each volume is printed with its pages, sheets, blanks, thickness and spine" (sample: Sample) {
+  (lines, _) = printed_for(sample)
+  var at = 0, next_page = 1
+  for index, volume in quote_for(sample).volumes {
+    page_count = pages_of(volume).size
+    sheet_count = volume.contents.sheets.size
+    ["Volume", number, "pages", range, sheets, _, blanks, "blank", _, thickness, "mm", "thick"] =
+      lines[at].words().list() else panic("can't read {lines[at]}")
+    expect number == "{index + 1}:" and range == "{next_page}-{next_page + page_count - 1},"
+    expect number_in(sheets) == sheet_count and number_in(blanks) == 2 * sheet_count - page_count
+    expect scaled(thickness, 3) == volume.thickness.units
+    next_page += page_count
+    at += 1
+
+    if volume.characters > 0 {
+      expect lines[at] == "  Spine: {volume.spine}"
+      at += 1
+    }
+  }
+
+  expect at == lines.size and next_page == sample.thesis().size + 1
+}
+
+data Row { label: Text, working: List<Text> = [], cents: Int }
+
+// The columns are at least two spaces apart, and the middle one may be empty.
+fn read_row(line: Str) -> Row {
+  cells = line.split_text("  ").map(cell => copy cell.trim()).filter(cell => not cell.is_empty())
+  match cells {
+    [label, amount] => Row { label, cents: cents_in(amount) }
+    [label, working, amount] => Row {
+      label,
+      working: working.words().map(word => copy word),
+      cents: cents_in(amount),
+    }
+    else => panic("can't read {line}")
+  }
+}
+
+test "the printed charges are the quote's, apart from those with nothing in them" (sample: Sample) {
+  rows = printed_for(sample).1.map(line => read_row(line)).filter(row => row.working.size == 3)
+  charged = quote_for(sample).charges.filter(line => line.quantity > 0)
+  expect rows.size == charged.size
+  for index, line in charged {
+    Row { label, working, cents } = rows[index]
+    expect label == line.item.label and cents == line.amount.units
+    expect number_in(working[0]) == line.quantity and cents_in(working[2]) == line.unit_price.units
+  }
+}
+
+test "the printed bill adds up, from its first line to the quote's total" (sample: Sample) {
+  totals = quote_for(sample).totals
+  rows = printed_for(sample).1.map(line => read_row(line))
+  var sum = 0
+  for row in rows[..rows.size - 1] {
+    match (row.label[..], row.working[..]) {
+      (_, [quantity, "x", price]) => {
+        expect row.cents == number_in(quantity) * cents_in(price)
+        sum += row.cents
+      }
+      ("Subtotal", []) => expect row.cents == sum
+      ("Quantity discount", [rate]) => {
+        expect scaled(rate.trim_suffix("%"), 2) == totals.discount_percent.units
+        expect row.cents == -totals.discount.units
+        sum += row.cents
+      }
+      ("Rush fee", [rate]) => {
+        expect scaled(rate.trim_suffix("%"), 2) == totals.rush_percent.units
+        sum += row.cents
+      }
+      ("Each copy", []) => {
+        expect row.cents == sum and sum == totals.per_copy.units
+        sum *= sample.copies
+      }
+      ("Rush fee for the order", []) => sum += row.cents
+      else => panic("can't read {row}")
+    }
+  }
+
+  copies = if sample.copies == 1 { "1 copy" } else { "{sample.copies} copies" }
+  expect rows.last() == Row { label: "Total for {copies}", cents: sum }
+  expect sum == totals.total.units
+}
+
+test "the sheet plan shows each page once, on its sheet, with the right notes" (sample: Sample) {
+  quoted = quote_for(sample)
+  thesis = sample.thesis()
+  plan = sheet_plan(quoted)
+  lines = plan.lines()
+  var at = 1, shown = List<Int>()
+  for volume_index, volume in quoted.volumes {
+    for index, sheet in volume.contents.sheets {
+      words = lines[at].words().list()
+      expect (number_in(words[0]), number_in(words[1])) == (volume_index + 1, index + 1)
+      expect number_in(words[2]) == sheet.front.number
+
+      sides = words[2..4].filter(side => side != "blank").map(side => thesis[number_in(side) - 1])
+      var notes = List<Str>()
+      if sides.any(page => page.starts_chapter) { notes.push("chapter") }
+      if sides.any(page => page.is_foldout) { notes.push("foldout") }
+      if sides.any(page => page.is_color) { notes.push("color") }
+      expect words[4..] == notes
+
+      shown.append(sides.map(page => page.number))
+      at += 1
+    }
+  }
+
+  expect at == lines.size and shown == thesis.map(page => page.number)
+}
+
+test "a control character on the spine isn't sent to the terminal" (sample: Sample) {
+  order = Order { ..sample.order(), spine: "Roy\u{1b}[2J" }
+  text = summary(quotes.quote(sample.thesis(), sample.bindery(), order), order)
+  expect text.contains("Spine: Roy\u{fffd}[2J") and not text.contains("\u{1b}")
+}
