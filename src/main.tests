@@ -1,5 +1,7 @@
 // These tests run the real main on a simulated machine.
+import shlex
 import server/scenarios { CommandResult, run_command, write_file }
+import ./samples { Sample, Stock }
 
 const example_thesis: [u8] = embed "../example/thesis.txt"
 const example_bindery: [u8] = embed "../example/bindery.json"
@@ -117,5 +119,97 @@ test "an order that the bindery can't make exits with 1" with scenarios {
       1,
       "pages 1-501 have no chapter break, and would make a volume 30.100 mm thick, but the binder's maximum is 30.000 mm",
     )
+  })
+}
+
+test "each mistake in a page list is explained" with scenarios {
+  (page_list, reason) = each(
+    ("iv", `expected a page such as 7 or a range such as 7-12, but found "iv"`),
+    ("5-3", "the range ends before it starts"),
+    ("1-1000001", "a page list can have at most 1,000,000 pages"),
+    ("1 colour", `"colour" isn't a mark (use chapter, color or foldout)`),
+  )
+  with_tool(() => {
+    write_file("thesis.txt", page_list)
+    expect run_command(cloth) == failure(2, "thesis.txt: line 1: {reason}")
+  })
+}
+
+test "an empty thesis, or a price that's too large, exits with 1" with scenarios {
+  with_tool(() => {
+    expect run_command("{cloth} --copies {Int.max_value()}")
+      == failure(1, "the price is too large to work out")
+    write_file("thesis.txt", "# nothing yet\n")
+    expect run_command(cloth) == failure(1, "the page list has no pages")
+  })
+}
+
+// Puts each run of pages with the same marks on one line, as a range.
+fn page_list_of(sample: Sample, line_break: Str) -> Text {
+  var text = "", first = 1
+  for index, chapter in sample.chapters {
+    for run_index, run in chapter.chunks_by(marks => marks) {
+      text.add(if run.size == 1 { "{first}" } else { "{first}-{first + run.size - 1}" })
+      if run_index == 0 and (index > 0 or not sample.has_front_matter) { text.add(" chapter") }
+      if run[0].is_color { text.add(" color") }
+      if run[0].is_foldout { text.add("\tfoldout") }
+      text.add("  # not 99 color{line_break}")
+      first += run.size
+    }
+  }
+
+  text
+}
+
+fn hundredths(number: Int) -> Text { "{number / 100}.{(number % 100).zero_pad(2)}" }
+fn thousandths(number: Int) -> Text { "{number / 1000}.{(number % 1000).zero_pad(3)}" }
+
+fn json_of(stock: Stock) -> Text {
+  "\{\"thickness_mm\": {thousandths(stock.microns)}, "
+    + "\"black\": {hundredths(stock.black)}, \"color\": {hundredths(stock.color)}}"
+}
+
+// This is written by hand, since json.encode would share any mistake with the reader.
+fn price_list_of(sample: Sample) -> Text {
+  tiers = sample.tiers.map(((copies, off)) => {
+    "\{\"min_copies\": {copies}, \"percent\": {hundredths(off)}}"
+  })
+
+  (percent, fee) = sample.rush else (5_000, 1_500)
+  """
+    \{
+      "max_thickness_mm": {thousandths(sample.max_microns())},
+      "papers": \{ "bond": {json_of(sample.paper)} },
+      "foldout": {json_of(sample.foldout)},
+      "covers": \{ "cloth": \{
+        "thickness_mm": {thousandths(sample.cover_microns)},
+        "price": {hundredths(sample.cover_price)}
+      } },
+      "lettering_per_character": {hundredths(sample.character_price)},
+      "discounts": [{tiers.join(", ")}],
+      "rush": \{ "fast": \{ "percent": {hundredths(percent)}, "per_order": {hundredths(fee)} } }
+    }
+    """
+}
+
+table LineBreak | text: Str {
+  unix          | "\n"
+  windows       | "\r\n"
+  old_mac       | "\r"
+}
+
+test "the command prints the library's quote for any files and options" (
+  sample: Sample,
+  line_break: LineBreak,
+) with scenarios {
+  order = sample.order()
+  quoted = quotes.quote(sample.thesis(), sample.bindery(), order)
+  spine = shlex.join(["--spine", order.spine])
+  rush = if order.rush is some(name) { "--rush {name}" } else { "" }
+  with_tool(() => {
+    write_file("thesis.txt", page_list_of(sample, line_break.text))
+    write_file("bindery.json", price_list_of(sample))
+    expect run_command("{cloth} --sheets --copies {order.copies} {spine} {rush}")
+      == CommandResult { stdout: "{report.sheet_plan(quoted)}\n{report.summary(quoted, order)}" }
   })
 }

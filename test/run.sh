@@ -38,6 +38,10 @@ expect_exit 0 quote --copies 2
 expect_text out 'Total for 2 copies'
 expect_text out '82.20'
 
+quote_to_full_disk() { quote > /dev/full; }
+expect_exit 3 quote_to_full_disk
+expect_text err 'the output is incomplete'
+
 echo 1-501 > pages.txt
 expect_exit 1 quote
 expect_text err 'pages 1-501 have no chapter break'
