@@ -10,6 +10,7 @@ pub fn split(text: Str) -> List<Str> {
   while next_break(rest) is some((at, size)) {
     invariant lines + between_breaks(rest) == lines_in(text)
 
+    proof utf8_match(rest, rest.bytes[at..at + size], at)
     lines.push(rest[..at])
     rest = rest[at + size..]
   }

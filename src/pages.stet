@@ -52,6 +52,8 @@ pub fn parse(text: Str) -> List<Page> {
 
   // A list is read if each line is right, and otherwise it's refused. No line is skipped.
   claim succeeds == every i, line in all_lines { is_right(line, page_count(all_lines[..i]) + 1) }
+  claim never panics
+  claim terminates
 
   var pages = List<Page>()
   for index, line in lines.split(text) {

@@ -44,6 +44,10 @@ pub fn quote(thesis: [Page], bindery: Bindery, order: Order) -> Quote {
     is_too_dear(bound, bindery, order)
   }
 
+  // Only a sum of thicknesses or of characters could overflow, and no real book comes near that.
+  claim never panics except [prelude.Slice.sum, Block.bound_thickness]
+  claim terminates
+
   // Every page appears once, in order.
   claim if succeeds { pages_in(sheets_of(result)) == thesis }
 

@@ -102,7 +102,7 @@ fn fill_if_within(
   limit: Millimeters,
   max_volumes: Int,
 ) -> List<Block>? {
-  proved require breaks_at_chapters(chapters)
+  proved require breaks_at_chapters(chapters), limit <= sizes.max
   proved require every chapter in chapters { is_unbroken(chapter.sheets) }
   claim if result is some(volumes) {
     is_division(volumes, sheets_in(chapters), sizes, limit.units) and volumes.size <= max_volumes
@@ -137,7 +137,7 @@ fn split_at_chapters(sheets: [Sheet]) -> List<Block> {
 
 // Puts as many chapters in each volume as fit within `limit`, which makes the fewest volumes.
 fn fill(chapters: [Block], sizes: Thicknesses, limit: Millimeters) -> List<Block> {
-  proved require breaks_at_chapters(chapters)
+  proved require breaks_at_chapters(chapters), limit <= sizes.max
   proved require every chapter in chapters { microns(chapter.sheets, sizes) <= limit.units }
   proved require every chapter in chapters { is_unbroken(chapter.sheets) }
   claim is_division(result, sheets_in(chapters), sizes, limit.units)
