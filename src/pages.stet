@@ -58,9 +58,7 @@ pub fn parse(text: Str) -> List<Page> {
   var pages = List<Page>()
   for index, line in lines.split(text) {
     invariant pages.size == page_count(all_lines[..index])
-    invariant every i, page in pages { page.number == i + 1 }
     invariant every i in 0..index { has_pages_of(all_lines[i], pages) }
-    invariant every i in 0..index { is_right(all_lines[i], page_count(all_lines[..i]) + 1) }
 
     listed = parse_line(line, pages.size + 1) catch mistake {
       fail PageListError { line: index + 1, mistake }

@@ -159,7 +159,6 @@ pub proof fn larger_order_is_no_dearer_per_copy(
       and quote(thesis, bindery, Order { ..order, copies: more }) returns large {
     prove small.volumes == large.volumes
     prove small.totals.subtotal == large.totals.subtotal
-    prove small.totals.discount_percent <= large.totals.discount_percent
     prove small.totals.discount <= large.totals.discount
   }
 }

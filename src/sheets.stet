@@ -26,6 +26,7 @@ pub fn impose(pages: [Page]) -> List<Sheet> {
 
   var sheets = List<Sheet>(), at = 0
   while at < pages.size {
+    // The sheets so far hold just the pages so far.
     invariant 0 <= at <= pages.size and pages_in(sheets) == pages[..at]
     invariant if at < pages.size and sheets.size > 0 {
       may_come_before(sheets[sheets.size - 1], pages[at])

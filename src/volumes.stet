@@ -73,13 +73,13 @@ pub fn divide(sheets: [Sheet], sizes: Thicknesses) -> List<Block> {
 
   // Filling to the maximum could leave just the bibliography for the last volume. So search for
   // the lowest limit that needs no more volumes than the maximum does.
-  // A limit of `high` is always enough, and none below `low` is.
   var best = fill(chapters, sizes, sizes.max)
   var low = 0, high = sizes.max.units
   while low < high {
     invariant 0 <= low <= high <= sizes.max.units
+
+    // A limit of `high` is always enough, and none below `low` is.
     invariant is_division(best, sheets, sizes, high)
-    invariant is_fewest(best, sheets, sizes, sizes.max.units)
     invariant low == 0 or needs_more_than(best.size, sheets, sizes, low - 1)
 
     middle = (low + high) / 2

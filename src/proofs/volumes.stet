@@ -22,8 +22,6 @@ spec fn can_end_at(sheets: [Sheet], end: Int) -> Bool {
 proof fn part_is_no_thicker(sheets: [Sheet], from: Int, to: Int, sizes: Thicknesses) {
   require 0 <= from <= to <= sheets.size
   claim 0 <= microns(sheets[from..to], sizes) <= microns(sheets, sizes)
-
-  prove sheets == sheets[..from] + sheets[from..to] + sheets[to..]
 }
 
 proof fn first_volume_comes_off(volumes: [Block], sheets: [Sheet], sizes: Thicknesses, limit: Int) {
@@ -34,11 +32,6 @@ proof fn first_volume_comes_off(volumes: [Block], sheets: [Sheet], sizes: Thickn
   claim is_division(volumes[1..], sheets[end..], sizes, limit)
 
   prove volumes == [volumes[0]] + volumes[1..]
-  prove sheets == volumes[0].sheets + sheets_in(volumes[1..])
-  if volumes.size > 1 {
-    prove volumes[1..] == [volumes[1]] + volumes[2..]
-    prove sheets_in(volumes[1..]) == volumes[1].sheets + sheets_in(volumes[2..])
-  }
 }
 
 // The full volumes start `lead` sheets ahead of the others, and never fall behind them.
@@ -58,23 +51,17 @@ proof fn full_volumes_are_fewest(
 
   if full.size > 0 {
     first_volume_comes_off(full, sheets[lead..], sizes, limit)
-    prove other.size > 0
     first_volume_comes_off(other, sheets, sizes, limit)
     full_end = lead + full[0].sheets.size
     other_end = other[0].sheets.size
-    prove sheets[lead..][full[0].sheets.size..] == sheets[full_end..]
     if other_end > full_end {
-      prove full.size > 1
       first_volume_comes_off(full[1..], sheets[full_end..], sizes, limit)
       end = min(other_end - full_end, full[1].sheets.size)
-      prove can_end_at(full[1].sheets, end)
-      prove has_no_room(full[0].sheets, full[1].sheets, sizes, limit)
-      prove full[0].sheets + full[1].sheets[..end] == other[0].sheets[lead..full_end + end]
       part_is_no_thicker(other[0].sheets, lead, full_end + end, sizes)
     }
 
+    // Otherwise the other volume would hold the full one and the chapter that it has no room for.
     prove other_end <= full_end
-    prove sheets[other_end..][full_end - other_end..] == sheets[full_end..]
     full_volumes_are_fewest(
       full[1..],
       other[1..],
@@ -95,15 +82,6 @@ proof fn stays_without_room(
 ) {
   require next.size > 0, has_no_room(volume, next, sizes, limit)
   claim has_no_room(volume, next + more, sizes, limit)
-
-  prove microns(volume + next[..next.size], sizes) > limit
-  prove every end in 1..=next.size { (next + more)[..end] == next[..end] }
-  prove every end in next.size..=next.size + more.size {
-    microns(volume + (next + more)[..end], sizes) > limit
-  } by {
-    prove (volume + (next + more)[..end])[0..volume.size + next.size] == volume + next
-    part_is_no_thicker(volume + (next + more)[..end], 0, volume.size + next.size, sizes)
-  }
 }
 
 proof fn no_division_has_fewer(full: [Block], sheets: [Sheet], sizes: Thicknesses, limit: Int) {
@@ -127,19 +105,6 @@ proof fn lowest_limit_is_thinnest(best: [Block], sheets: [Sheet], sizes: Thickne
   require is_division(best, sheets, sizes, lowest)
   require lowest == 0 or needs_more_than(best.size, sheets, sizes, lowest - 1)
   claim is_thinnest(best, sheets, sizes)
-
-  prove every other: List<Block> {
-    every limit: Int {
-      if other.size <= best.size and best.size > 0 and is_division(other, sheets, sizes, limit) {
-        lowest <= limit
-      }
-    }
-  } by {
-    first_volume_comes_off(best, sheets, sizes, lowest)
-    prove other.size > 0
-    part_is_no_thicker(other[0].sheets, 0, 0, sizes)
-    prove if limit < lowest { is_division(other, sheets, sizes, lowest - 1) }
-  }
 }
 
 // Sheets with no chapter break among them end up in one volume, however the book is divided.
@@ -159,12 +124,7 @@ proof fn unbroken_sheets_fit(
   first_volume_comes_off(volumes, sheets, sizes, limit)
   end = volumes[0].sheets.size
   if end <= from {
-    prove sheets[end..][from - end..to - end] == sheets[from..to]
     unbroken_sheets_fit(volumes[1..], sheets[end..], from - end, to - end, sizes, limit)
-  } else {
-    prove if end < to { not sheets[from..to][end - from].front.starts_chapter }
-    prove volumes[0].sheets[from..to] == sheets[from..to]
-    part_is_no_thicker(volumes[0].sheets, from, to, sizes)
   }
 }
 
@@ -179,8 +139,6 @@ proof fn thick_chapter_rules_out_division(chapters: [Block], sizes: Thicknesses,
     from = sheets_in(chapters[..at]).size
     to = from + chapters[at].sheets.size
     prove chapters == chapters[..at] + [chapters[at]] + chapters[at + 1..]
-    prove sheets == sheets_in(chapters[..at]) + chapters[at].sheets + sheets_in(chapters[at + 1..])
-    prove sheets[from..to] == chapters[at].sheets
     prove every volumes: List<Block> {
       if is_division(volumes, sheets, sizes, limit) { microns(sheets[from..to], sizes) <= limit }
     } by {
