@@ -30,6 +30,8 @@ fn next_break(text: [u8]) -> (Size, Size)? {
   for at in 0..text.size {
     invariant every i in 0..at { break_size(text, i) == 0 }
 
+    // Nearly every byte is in this range, and no line break starts with one.
+    if '\r' < text[at] < 0xc2 { continue }
     size: Size = match text[at..] {
       ['\r', '\n', ..] => 2
       ['\n' | '\r' | 0x0b | 0x0c, ..] => 1  // The last two are a vertical tab and a form feed.
