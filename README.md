@@ -34,7 +34,7 @@ mistake in a file or an option, and 3 if output was lost.
 
 **The page list** ([example](example/thesis.txt)) has a page or a range on each line, followed by any
 of `chapter`, `color` and `foldout`. It lists every page from 1 on, by its position in the PDF. On a
-range, `chapter` marks just the first page. `#` starts a comment.
+range, `chapter` marks just the first page. `#` starts a comment, which ends with its line.
 
 **The price list** ([example](example/bindery.json)) is JSON, with thicknesses in millimeters.
 
@@ -72,21 +72,41 @@ or `TooLarge` for a price that overflows. For a layout with no prices, call `she
 `volumes.divide`.
 
 ## What's proved, and what's tested
-These are proved of every quote that the library returns:
+**Proved of reading a page list:**
+- Every page that a line lists is returned, with that line's marks, and no other page is. They're
+  numbered from 1, in order. A comment ends at the next line break, of whatever kind.
+- A list is read if every line is well formed and starts at the next page, up to page 1,000,000. Any
+  other list is refused. Reading always ends, and never panics.
+
+**Proved of every quote that the library returns:**
 - Every page that it was given appears once, in order.
 - Chapters open on the right, and a foldout is alone on its sheet. A side is blank only for one of
   those reasons, or because it ends the book.
 - Volumes break only where a chapter starts, and none is thicker, with its cover, than the maximum.
-- A copy's charges add up to each sheet at its own rate, a cover for each volume, and the characters
-  counted on the spines. A sheet's rate is the color one just when one of its sides has color, and a
-  thesis with no color has no color charge.
+- No other division that the binder could take has fewer volumes, and none with as many has a thinner
+  thickest volume.
+- The bill has a line for each of the four kinds of sheet, for covers and for lettering. Each has the
+  number of those in a copy, the price list's price for one, and their product. A sheet's rate is the
+  color one just when one of its sides has color, and a thesis with no color has no color charge.
+- The characters that are charged for are those counted on each volume's own spine. The spines are
+  bare if the wording has no characters, and otherwise each of several ends in its volume's number.
+  Counting a text's characters is only tested, and so is the rest of the spine's wording.
 - The total follows from those charges, the best discount reached and the rush that was ordered.
   The discount is never more than the price, and ordering more copies never makes a copy dearer.
 
-It's also proved that `volumes.divide` refuses a book just when one chapter, or the front matter,
-is too thick by itself.
+**Proved of refusals:**
+- An order is quoted if the thesis has a page, the bindery offers its paper, cover and any rush, and
+  some division between chapters is thin enough. Any other order is refused. The one exception is
+  `TooLarge`, which is possible only if the order would cost over 92 quadrillion with no discount.
+- `volumes.divide` refuses a book just when one chapter, or the front matter, is too thick by itself.
+- Quoting always ends. It could panic only if a sum of thicknesses or of spine characters overflowed
+  64 bits, which is checked at run time. The proofs don't cover running out of memory.
 
-These are only tested: that the volumes are the fewest possible and the thickest is as thin as it can
-be (against a search of every division), the quantity and unit price on each line of the bill, the
-spine's wording and the count of its characters, the other refusals, reading the two files, and the
-printed report. The ranges of prices and thicknesses, and overflow, are checked at run time.
+**Only tested,** since the proofs stop at `pages.parse` and `quotes.quote`:
+- Reading the price list, and the command's options. On generated files and options, the command has
+  to print the library's quote. The ranges of prices and thicknesses are checked at run time.
+- The printed report and the `--sheets` plan. On generated orders, they're read back and compared with
+  the quote, and the printed bill has to add up by itself.
+- Which reason a refusal gives, its wording and line number, and the exit codes, on fixed examples.
+
+Generated orders are also priced by a plain model that shares no code with the library or its claims.
