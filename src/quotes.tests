@@ -54,6 +54,16 @@ test "every volume's spine is lettered and charged for, with its number" {
     == Charge { item: :lettering, quantity: 20, unit_price: 0.35, amount: 7 }
 }
 
+// Word's Symbol font has its Greek letters in the private use area, as many fonts do a rare kanji.
+test "a character of a font's own is lettered and charged for" {
+  expect quantity_of(quote_for("1", Order { ..cloth, spine: "TNF-\u{f061}" }), :lettering) == 5
+  expect quote_for("1", Order { ..cloth, spine: "\u{e000}" }).volumes[0].spine == "\u{e000}"
+}
+
+test "the space between two words of braille is free" {
+  expect quantity_of(quote_for("1", Order { ..cloth, spine: "⠁\u{2800}⠗⠕⠽" }), :lettering) == 4
+}
+
 test "an order that can't be made is refused" {
   expect quote_for("", cloth) fails NoPages {}
   expect quote_for("1", Order { ..cloth, paper: "silk" }) fails NotOffered { kind: "paper", .. }
