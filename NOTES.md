@@ -26,7 +26,9 @@
 - A later volume gets no extra title page.
 - A spine is left bare if no wording is given. Otherwise each of several volumes gets "Vol. N" after
   the wording, and that's charged for too. Nothing checks that the wording fits on the spine.
-- A character is what a person sees as one, so an accent isn't extra. Invisible ones are free.
+- A character is what a person sees as one, so an accent isn't extra. Spaces, the braille blank,
+  control characters and those that Unicode marks as invisible are free. Any other is charged for,
+  even one that's for private use or that Unicode hasn't assigned yet.
 - The discount covers a copy's whole price, and the rush percentage is taken after it. Each is rounded
   to the cent on one copy, with half a cent rounded up. A flat rush fee isn't discounted.
 - Reaching a discount tier can make a larger order cheaper in total than a smaller one.

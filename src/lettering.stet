@@ -1,6 +1,8 @@
 // What's stamped on each spine, and how much of it is charged for.
 import unicode
 
+const braille_blank: Char = '\u{2800}'
+
 // Returns the lettering for volume `number` of `count`. If the student asks for none, the spine is
 // left bare, without even a volume number.
 pub fn spine_for(wording: Str, number: Int, count: Int) -> Text {
@@ -22,8 +24,13 @@ pub fn count_characters(spine: Str) -> Size {
   unicode.graphemes(spine).filter(character => character.char_list().any(leaves_a_mark)).size
 }
 
+// A character is taken to show unless it's known not to. The bindery's font may have one that's
+// for private use, or newer than our tables.
 fn leaves_a_mark(c: Char) -> Bool {
-  unicode.is_printable(c) and not c.is_space() and not unicode.is_default_ignorable(c)
+  not (c.is_space()
+    or c == braille_blank
+    or unicode.category(c) is :control
+    or unicode.is_default_ignorable(c))
 }
 
 test "volumes are numbered only if there are several, and the spine is lettered" {
