@@ -1,5 +1,6 @@
 // These tests run the real main on a simulated machine.
 import shlex
+import system
 import server/scenarios { CommandResult, run_command, write_file }
 import ./samples { Sample, Stock }
 
@@ -107,6 +108,18 @@ test "a mistake in the price list or the options exits with 2" with scenarios {
     expect run_command("{cloth} --copies 0").exit_code == 2
     write_file("bindery.json", example_bindery.replace("9.5", "-9.5"))
     expect run_command(cloth) == failure(2, "bindery.json: covers.card.price: can't be negative")
+  })
+}
+
+// Runs the command with these bytes as the wording, as a terminal in any encoding might send them.
+fn run_with_spine(typed: [u8]) -> CommandResult {
+  run_command("{cloth} {shlex.quote("--spine={system.decode_file_name(typed)}")}")
+}
+
+test "a wording that's typed in Latin-1 or Shift JIS exits with 2" with scenarios {
+  typed: List<u8> = each([0x5a, 0x6f, 0xeb], [0x93, 0x63, 0x92, 0x86])  // Zoë and 田中
+  with_tool(() => {
+    expect run_with_spine(typed) == failure(2, "--spine: it isn't UTF-8 text")
   })
 }
 
