@@ -226,3 +226,23 @@ test "the command prints the library's quote for any files and options" (
       == CommandResult { stdout: "{report.sheet_plan(quoted)}\n{report.summary(quoted, order)}" }
   })
 }
+
+test "the spine is quoted just as it was typed, or else refused as not UTF-8" (
+  before: Text,
+  stray: u8?,
+  after: Text,
+) with scenarios {
+  // An argument can't have a NUL in it.
+  middle: List<u8> = if stray is some(byte) { [byte] } else { [] }
+  typed = concat([before, middle, after]).filter(byte => byte != 0)
+  expected = if typed.utf8() is some(spine) {
+    order = quotes.Order { paper: "bond", cover: "cloth", spine }
+    thesis = pages.parse(example_thesis.utf8_lossy())
+    quoted = quotes.quote(thesis, bindery.parse(example_bindery.utf8_lossy()), order)
+    CommandResult { stdout: report.summary(quoted, order) }
+  } else {
+    failure(2, "--spine: it isn't UTF-8 text")
+  }
+
+  with_tool(() => { expect run_with_spine(typed) == expected })
+}
