@@ -34,6 +34,7 @@
 - Reaching a discount tier can make a larger order cheaper in total than a smaller one.
 - Prices and percentages have at most two decimal places, and thicknesses three. More are refused and
   not rounded. There's no currency sign or tax.
+- Both files and the spine's wording have to be UTF-8, and are refused if they aren't.
 - An unknown field in the price list is refused.
 - A page list has at most 1,000,000 pages, so that a mistyped range can't use up the memory. A
   thickness is at most 10,000 mm, so that sums can't overflow, and paper's is more than 0.

@@ -48,6 +48,12 @@ fn read_bindery(file: cli.File) -> bindery.Bindery {
   }
 }
 
+// An argument's bytes that aren't UTF-8 arrive as stand-ins, which mustn't be lettered.
+fn read_spine(argument: Str) -> Text {
+  system.raw_name_bytes(argument).into_text()
+    else fail Failure.bad_input("--spine: it isn't UTF-8 text")
+}
+
 fn run(options: Options) {
   thesis = read_pages(options.page_list)
   prices = read_bindery(options.price_list)
@@ -55,7 +61,7 @@ fn run(options: Options) {
     paper: options.paper,
     cover: options.cover,
     copies: options.copies,
-    spine: options.spine,
+    spine: read_spine(options.spine),
     rush: options.rush,
   }
 
