@@ -1,5 +1,5 @@
 #!/bin/sh
-# Adds the library to a new project, and runs README.md's example there. It runs in an empty folder.
+# Adds the library to a new project, and uses it from there. It runs in an empty folder.
 set -eu
 
 library=$(dirname "$0")/..
@@ -7,7 +7,46 @@ library=$(dirname "$0")/..
 stet new . tool empty > /dev/null
 stet add "$library/src" thesis/quotes
 cp "$library/example/bindery.json" src/
-awk '/^```/ { is_code = ($0 == "```stet"); next } is_code' "$library/README.md" > src/main.stet
 
-printed=$(stet run src/main.stet)
-[ "$printed" = '49.32 each' ] || { echo "expected '49.32 each', but got '$printed'"; exit 1; }
+expect_printed() {
+  printed=$(stet run src/main.stet)
+  [ "$printed" = "$1" ] || { echo "expected '$1', but got '$printed'"; exit 1; }
+}
+
+awk '/^```/ { is_code = ($0 == "```stet"); next } is_code' "$library/README.md" > src/main.stet
+expect_printed '49.32 each'
+
+# A caller can make each call that README.md offers, and name each part of a quote and each refusal.
+cat > src/main.stet <<'END'
+import thesis/quotes { NoPages, Order }
+import thesis/quotes/bindery { NotOffered }
+import thesis/quotes/charges { Charge }
+import thesis/quotes/money { TooLarge }
+import thesis/quotes/pages { Page }
+import thesis/quotes/report
+import thesis/quotes/sheets
+import thesis/quotes/totals { Totals }
+import thesis/quotes/volumes { ChapterTooThick, Thicknesses }
+
+const price_list: [u8] = embed "bindery.json"
+
+fn main() {
+  thesis = [Page { number: 1 }, Page { number: 2, starts_chapter: true }]
+  sizes = Thicknesses { sheet: 1, foldout: 1, cover: 0, max: 1 }
+  layout = volumes.divide(sheets.impose(thesis), sizes)
+
+  order = Order { paper: "bond", cover: "card" }
+  prices = bindery.parse(price_list.utf8_lossy())
+  quoted = quotes.quote(thesis, prices, order) catch e {
+    match e {
+      NoPages(_) | NotOffered(_) | ChapterTooThick(_) | TooLarge(_) => panic("it can be made")
+    }
+  }
+
+  printing: Charge = quoted.charges[0]
+  amounts: Totals = quoted.totals
+  is_printed = report.summary(quoted, order).contains("{amounts.total}")
+  Console.print("{layout.size} {printing.amount} {amounts.total} {is_printed}")
+}
+END
+expect_printed '2 0.24 9.74 true'
