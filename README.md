@@ -50,14 +50,14 @@ range, `chapter` marks just the first page. `#` starts a comment, which ends wit
 
 ## The library
 `quotes.quote` does the whole job, and reads and writes nothing. You can also build its `Page`s and
-`Bindery` yourself. From a file beside src/:
+`Bindery` yourself. Add it to your project with `stet add THIS_FOLDER/src thesis/quotes`, and then:
 
 ```stet
-import ./src/bindery
-import ./src/pages
-import ./src/quotes { Order }
+import thesis/quotes { Order }
+import thesis/quotes/bindery
+import thesis/quotes/pages
 
-const price_list: [u8] = embed "example/bindery.json"
+const price_list: [u8] = embed "bindery.json"
 
 fn main() {
   thesis = pages.parse("1-9\n10-80 chapter\n81 foldout color\n82-120 chapter")
@@ -69,7 +69,7 @@ fn main() {
 
 It fails with `NoPages`, `NotOffered` for a name that the bindery doesn't list, `ChapterTooThick`,
 or `TooLarge` for a price that overflows. For a layout with no prices, call `sheets.impose` and
-`volumes.divide`.
+`volumes.divide`. To print a quote, pass it to `report.summary` with the order that it was made for.
 
 ## What's proved, and what's tested
 **Proved of reading a page list:**

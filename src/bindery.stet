@@ -1,4 +1,7 @@
 // A bindery's prices and thicknesses, and the JSON that lists them.
+
+pub module
+
 import json { Json }
 import ./money { Percent, Price }
 import ./volumes { Thickness }
@@ -33,7 +36,7 @@ pub data Bindery {
 pub Bindery is Json
 
 // An unknown field is refused, since skipping a misspelled one would change the quote unnoticed.
-pub fn parse(text: Str) -> Bindery { json.decode_strict<Bindery>(text) }
+pub fn parse(text: Str) -> Bindery fails json.Error { json.decode_strict<Bindery>(text) }
 
 // `kind` is what was asked for, such as "paper".
 pub data NotOffered { kind: Text, name: Text, offered: List<Text> }
@@ -45,14 +48,14 @@ pub NotOffered is Shown {
   }
 }
 
-pub fn Bindery.paper(self, name: Str) -> Paper {
+pub fn Bindery.paper(self, name: Str) -> Paper fails NotOffered {
   @papers.get(name) else fail NotOffered { kind: "paper", name, offered: @papers.keys() }
 }
 
-pub fn Bindery.cover(self, name: Str) -> Cover {
+pub fn Bindery.cover(self, name: Str) -> Cover fails NotOffered {
   @covers.get(name) else fail NotOffered { kind: "cover", name, offered: @covers.keys() }
 }
 
-pub fn Bindery.rush_service(self, name: Str) -> Rush {
+pub fn Bindery.rush_service(self, name: Str) -> Rush fails NotOffered {
   @rush.get(name) else fail NotOffered { kind: "rush service", name, offered: @rush.keys() }
 }

@@ -1,4 +1,7 @@
 // The lines of the bill for one copy.
+
+pub module
+
 import ./bindery { Paper }
 import ./money { Price, fits }
 import ./sheets { Sheet, pages_in, pages_on }
@@ -14,7 +17,7 @@ pub table Item  | label: Str {
 
 pub data Charge { item: Item, quantity: Int, unit_price: Price, amount: Price }
 
-pub fn charge(item: Item, quantity: Int, unit_price: Price) -> Charge {
+pub fn charge(item: Item, quantity: Int, unit_price: Price) -> Charge fails money.TooLarge {
   require quantity >= 0
 
   Charge { item, quantity, unit_price, amount: money.times(unit_price, quantity) }
@@ -31,7 +34,8 @@ fn item_for(sheet: Sheet) -> Item {
 fn count_of(sheets: [Sheet], item: Item) -> Int { sheets.count(sheet => item_for(sheet) == item) }
 
 // Returns a charge for each of the four kinds of sheet, even if there are none of that kind.
-pub fn for_printing(sheets: [Sheet], paper: Paper, foldout: Paper) -> List<Charge> {
+pub fn for_printing(sheets: [Sheet], paper: Paper, foldout: Paper) -> List<Charge>
+    fails money.TooLarge {
   claim if fits(printing_cents(sheets, paper, foldout)) { succeeds }
   claim if succeeds { itemizes_printing(result, sheets, paper, foldout) }
   claim if succeeds { cents_in(result) == printing_cents(sheets, paper, foldout) }
@@ -48,7 +52,7 @@ pub fn for_printing(sheets: [Sheet], paper: Paper, foldout: Paper) -> List<Charg
   ]
 }
 
-pub fn total(charges: [Charge]) -> Price {
+pub fn total(charges: [Charge]) -> Price fails money.TooLarge {
   claim if succeeds { result.units == cents_in(charges) }
   claim succeeds == fits(cents_in(charges))
 

@@ -1,5 +1,7 @@
 // Exact amounts of money, in the bindery's currency.
 
+pub module
+
 pub type Money = Decimal(2)
 pub type Price = Money where 0 <= it, "can't be negative"
 pub type Percent = Decimal(2) where 0 <= it, "can't be negative"
@@ -10,14 +12,14 @@ pub TooLarge is Shown {
   fn text(self) -> Text { "the price is too large to work out" }
 }
 
-pub fn add(a: Price, b: Price) -> Price {
+pub fn add(a: Price, b: Price) -> Price fails TooLarge {
   claim if succeeds { result.units == a.units + b.units }
   claim succeeds == fits(a.units + b.units)
 
   Money.units(a.units.checked_add(b.units) else fail TooLarge {})
 }
 
-pub fn times(price: Price, quantity: Int) -> Price {
+pub fn times(price: Price, quantity: Int) -> Price fails TooLarge {
   require quantity >= 0
   claim if succeeds { result.units == price.units * quantity }
   claim succeeds == fits(price.units * quantity)
@@ -26,7 +28,7 @@ pub fn times(price: Price, quantity: Int) -> Price {
 }
 
 // Returns that percentage of the price, to the nearest cent, with half a cent rounded up.
-pub fn share(price: Price, percent: Percent) -> Price {
+pub fn share(price: Price, percent: Percent) -> Price fails TooLarge {
   claim if succeeds { result.units == share_in_cents(price.units, percent) }
   claim succeeds == fits(share_in_cents(price.units, percent))
 

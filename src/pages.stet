@@ -1,4 +1,7 @@
 // A thesis's pages, and the text format that lists them.
+
+pub module
+
 import ./lines { lines_in }
 
 // `number` is the page's position in the PDF, and not the number that's printed on it.
@@ -37,7 +40,7 @@ pub PageListError is Shown {
 
 // Reads a page list, whose lines look like "7 foldout color" or "8-30 chapter  # Methods". It has
 // to list every page from 1 on, so that a forgotten line can't make a quote too low.
-pub fn parse(text: Str) -> List<Page> {
+pub fn parse(text: Str) -> List<Page> fails PageListError {
   spec all_lines = lines_in(text)
 
   // No page that a line lists is dropped or loses a mark, and there are no others.

@@ -1,4 +1,7 @@
 // The library's main call, which lays out a thesis and prices its copies.
+
+pub module
+
 import ./bindery { Bindery, Copies, Rush }
 import ./charges {
   Charge, bills_for, cents_in, has_no_color_charge, itemizes_printing, printing_cents,
@@ -34,7 +37,8 @@ pub NoPages is Shown {
   fn text(self) -> Text { "the page list has no pages" }
 }
 
-pub fn quote(thesis: [Page], bindery: Bindery, order: Order) -> Quote {
+pub fn quote(thesis: [Page], bindery: Bindery, order: Order) -> Quote
+    fails NoPages | bindery.NotOffered | volumes.ChapterTooThick | TooLarge {
   // An order that the bindery can make is quoted, unless its price is too large to work out.
   claim can_make(sheets.impose(thesis), bindery, order) == (succeeds or fails TooLarge {})
   claim if fails TooLarge {}

@@ -1,4 +1,7 @@
 // Writes a quote for a student to read.
+
+pub module
+
 import printf
 import unicode
 import ./money { Money, Percent }

@@ -1,4 +1,7 @@
 // Pairs pages into sheets.
+
+pub module
+
 import ./pages { Page }
 
 // In the open book, a sheet's front is on the right, and its back turns to the left. Only a back

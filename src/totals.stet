@@ -1,4 +1,7 @@
 // Takes one copy's charges to the order's total, by way of the discount and the rush fees.
+
+pub module
+
 import ./bindery { Copies, Discount, DiscountPercent, Rush }
 import ./money { Percent, Price, fits, share_in_cents }
 
@@ -27,7 +30,8 @@ fn discount_for(copies: Copies, tiers: [Discount]) -> DiscountPercent {
   best
 }
 
-pub fn work_out(subtotal: Price, copies: Copies, tiers: [Discount], rush: Rush) -> Totals {
+pub fn work_out(subtotal: Price, copies: Copies, tiers: [Discount], rush: Rush) -> Totals
+    fails money.TooLarge {
   claim if fits(undiscounted_cents(subtotal.units, copies, rush)) { succeeds }
   claim if succeeds {
     result.subtotal == subtotal and adds_up(result, copies, tiers, rush)

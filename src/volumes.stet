@@ -1,4 +1,7 @@
 // Divides a book's sheets into volumes that the binder can take.
+
+pub module
+
 import ./sheets { Sheet }
 
 part proofs/volumes
@@ -50,7 +53,7 @@ pub fn Block.bound_thickness(self, sizes: Thicknesses) -> Millimeters {
 
 // Returns the fewest volumes that hold the sheets, divided only between chapters. Of such
 // divisions, it picks one whose thickest volume is as thin as it can be.
-pub fn divide(sheets: [Sheet], sizes: Thicknesses) -> List<Block> {
+pub fn divide(sheets: [Sheet], sizes: Thicknesses) -> List<Block> fails ChapterTooThick {
   claim if succeeds { is_division(result, sheets, sizes, sizes.max.units) }
   claim if succeeds { is_fewest(result, sheets, sizes, sizes.max.units) }
   claim if succeeds { is_thinnest(result, sheets, sizes) }
