@@ -98,6 +98,9 @@ or `TooLarge` for a price that overflows. For a layout with no prices, call `she
 - An order is quoted if the thesis has a page, the bindery offers its paper, cover and any rush, and
   some division between chapters is thin enough. Any other order is refused. The one exception is
   `TooLarge`, which is possible only if the order would cost over 92 quadrillion with no discount.
+- The reason given is true. `NoPages` means just that. `NotOffered` names something that was ordered
+  and isn't offered, with the choices of that kind. `ChapterTooThick` has the pages and thickness of
+  a chapter, or the front matter, that's over the maximum.
 - `volumes.divide` refuses a book just when one chapter, or the front matter, is too thick by itself.
 - Quoting always ends. It could panic only if a sum of thicknesses or of spine characters overflowed
   64 bits, which is checked at run time. The proofs don't cover running out of memory.
@@ -107,6 +110,6 @@ or `TooLarge` for a price that overflows. For a layout with no prices, call `she
   to print the library's quote. The ranges of prices and thicknesses are checked at run time.
 - The printed report and the `--sheets` plan. On generated orders, they're read back and compared with
   the quote, and the printed bill has to add up by itself.
-- Which reason a refusal gives, its wording and line number, and the exit codes, on fixed examples.
+- A refusal's wording, a page list mistake's kind and line, and the exit codes, on fixed examples.
 
 Generated orders are also priced by a plain model that shares no code with the library or its claims.

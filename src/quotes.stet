@@ -2,7 +2,7 @@
 
 pub module
 
-import ./bindery { Bindery, Copies, Rush }
+import ./bindery { Bindery, Copies, NotOffered, Rush }
 import ./charges {
   Charge, bills_for, cents_in, has_no_color_charge, itemizes_printing, printing_cents,
 }
@@ -12,8 +12,8 @@ import ./pages { Page }
 import ./sheets { Sheet, has_no_needless_blank, is_laid_out_well, pages_in }
 import ./totals { Totals, adds_up, undiscounted_cents }
 import ./volumes {
-  Block, Millimeters, Thicknesses, breaks_at_chapters, has_no_division, is_fewest, is_thinnest,
-  microns, sheets_in,
+  Block, ChapterTooThick, Millimeters, Thicknesses, breaks_at_chapters, has_no_division, is_fewest,
+  is_thinnest, microns, names_thick_chapter, sheets_in,
 }
 
 // `paper`, `cover` and `rush` are names in the price list, and `spine` is the wording to letter.
@@ -38,7 +38,7 @@ pub NoPages is Shown {
 }
 
 pub fn quote(thesis: [Page], bindery: Bindery, order: Order) -> Quote
-    fails NoPages | bindery.NotOffered | volumes.ChapterTooThick | TooLarge {
+    fails NoPages | NotOffered | ChapterTooThick | TooLarge {
   // An order that the bindery can make is quoted, unless its price is too large to work out.
   claim can_make(sheets.impose(thesis), bindery, order) == (succeeds or fails TooLarge {})
   claim if fails TooLarge {}
@@ -46,6 +46,14 @@ pub fn quote(thesis: [Page], bindery: Bindery, order: Order) -> Quote
       and volumes.divide(sheets.impose(thesis), sizes) returns blocks
       and bind(blocks, sizes, order.spine) returns bound {
     is_too_dear(bound, bindery, order)
+  }
+
+  // A refusal's reason is true, so the student isn't sent to mend the wrong thing.
+  claim (fails NoPages {}) == thesis.is_empty()
+  claim if fails NotOffered(refusal) { is_not_offered(refusal, bindery, order) }
+  claim if fails ChapterTooThick(refusal) {
+    sizes_for(bindery, order) is some(sizes)
+      and names_thick_chapter(refusal, sheets.impose(thesis), sizes)
   }
 
   // Only a sum of thicknesses or of characters could overflow, and no real book comes near that.
@@ -190,6 +198,20 @@ spec fn can_make(book: [Sheet], bindery: Bindery, order: Order) -> Bool {
   book.size > 0
     and rush_for(bindery, order) is not none
     and not has_no_division(book, sizes, sizes.max.units)
+}
+
+// It names something that was ordered, and lists the bindery's choices of that kind, which lack it.
+spec fn is_not_offered(refusal: NotOffered, bindery: Bindery, order: Order) -> Bool {
+  NotOffered { kind, name, offered } = refusal
+  match kind {
+    "paper" =>
+      name == order.paper and not bindery.papers.has(name) and offered == bindery.papers.keys()
+    "cover" =>
+      name == order.cover and not bindery.covers.has(name) and offered == bindery.covers.keys()
+    "rush service" =>
+      name == order.rush and not bindery.rush.has(name) and offered == bindery.rush.keys()
+    else => false
+  }
 }
 
 spec fn is_too_dear(bound: [Volume], bindery: Bindery, order: Order) -> Bool {

@@ -2,7 +2,7 @@
 
 pub module
 
-import ./sheets { Sheet }
+import ./sheets { Sheet, pages_on }
 
 part proofs/volumes
 
@@ -62,6 +62,7 @@ pub fn divide(sheets: [Sheet], sizes: Thicknesses) -> List<Block> fails ChapterT
   claim if fails { has_no_division(sheets, sizes, sizes.max.units) }
   claim fails
     == any chapter in split_at_chapters(sheets) { microns(chapter.sheets, sizes) > sizes.max.units }
+  claim if fails ChapterTooThick(refusal) { names_thick_chapter(refusal, sheets, sizes) }
 
   chapters = split_at_chapters(sheets)
   if chapters.first_where(chapter => chapter.bound_thickness(sizes) > sizes.max) is some(chapter) {
@@ -214,6 +215,21 @@ pub spec fn is_thinnest(volumes: [Block], sheets: [Sheet], sizes: Thicknesses) -
 
 pub spec fn has_no_division(sheets: [Sheet], sizes: Thicknesses, limit: Int) -> Bool {
   every volumes: List<Block> { not is_division(volumes, sheets, sizes, limit) }
+}
+
+// The refusal gives the pages and the thickness of a chapter that's over the maximum.
+pub spec fn names_thick_chapter(
+  refusal: ChapterTooThick,
+  sheets: [Sheet],
+  sizes: Thicknesses,
+) -> Bool {
+  refusal.max == sizes.max
+    and refusal.thickness > sizes.max
+    and any chapter in split_at_chapters(sheets) {
+      refusal.first_page == chapter.sheets[0].front.number
+        and refusal.last_page == pages_on(chapter.sheets[chapter.sheets.size - 1]).last()?.number
+        and refusal.thickness.units == microns(chapter.sheets, sizes)
+    }
 }
 
 pub spec fn sheets_in(blocks: [Block]) -> [Sheet] { blocks.flat_map(block => block.sheets) }
