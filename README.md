@@ -110,6 +110,9 @@ or `TooLarge` for a price that overflows. For a layout with no prices, call `she
   to print the library's quote. The ranges of prices and thicknesses are checked at run time.
 - The printed report and the `--sheets` plan. On generated orders, they're read back and compared with
   the quote, and the printed bill has to add up by itself.
-- A refusal's wording, a page list mistake's kind and line, and the exit codes, on fixed examples.
+- Which characters are charged for, on every one in Unicode, and that a spine has all of its wording,
+  on generated text.
+- The line that a page list's mistake is reported at, on generated lists.
+- The wording of errors, and the exit codes, on fixed examples.
 
 Generated orders are also priced by a plain model that shares no code with the library or its claims.

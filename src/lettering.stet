@@ -75,3 +75,19 @@ test "every character is lettered and counted, unless it's invisible" {
 
   expect (wrong.size, wrong.first()) == (0, none)
 }
+
+type VolumeNumber = Int where 1 <= it <= 200
+
+fn without_spaces(text: Str) -> List<Char> { text.char_list().filter(c => not c.is_space()) }
+
+test "any wording is lettered in full, with one space between its words" (
+  parts: List<Text>,
+  number: VolumeNumber,
+  is_only_volume: Bool,
+) {
+  wording = parts.join(" ") + "."
+  suffix = if is_only_volume { "" } else { " Vol. {number}" }
+  spine = if is_only_volume { spine_for(wording, 1, 1) } else { spine_for(wording, number, 200) }
+  expect without_spaces(spine) == without_spaces(wording + suffix)
+  expect spine.split(' ').list() == unicode.words(wording + suffix)
+}

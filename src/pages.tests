@@ -83,3 +83,17 @@ test "any text is read or refused, without a panic" (pieces: List<Piece>) {
   pages = parse(text) catch _ { return }
   for index, page in pages { expect page.number == index + 1 }
 }
+
+test "a mistake is reported at its own line, counting empty lines and comments" (
+  has_page: List<Bool>,
+) {
+  var text = "", next = 1
+  for index, is_listed in has_page {
+    text.add(if is_listed { "{next}\n" } else if index % 2 == 0 { "\r\n" } else { "# {next}\n" })
+    next += Int(is_listed)
+  }
+
+  line = has_page.size + 1
+  expect is_refused("{text}{next} colour\nx", line, :unknown_mark("colour"))
+  expect is_refused("{text}{next + 1}\nx", line, :out_of_order(expected: next, found: next + 1))
+}
