@@ -30,7 +30,8 @@ Total for 4 copies                    885.96
 ```
 
 Add `--sheets` to see what's on each sheet. The exit code is 1 if the order can't be quoted, 2 for a
-mistake in a file or an option, and 3 if output was lost.
+mistake in a file or an option, and 3 if the quote couldn't be written. If it's piped to a program
+that stops reading, such as `head`, it ends quietly with 141.
 
 **The page list** ([example](example/thesis.txt)) has a page or a range on each line, followed by any
 of `chapter`, `color` and `foldout`. It lists every page from 1 on, by its position in the PDF. On a
@@ -102,8 +103,9 @@ or `TooLarge` for a price that overflows. For a layout with no prices, call `she
   and isn't offered, with the choices of that kind. `ChapterTooThick` has the pages and thickness of
   a chapter, or the front matter, that's over the maximum.
 - `volumes.divide` refuses a book just when one chapter, or the front matter, is too thick by itself.
-- Quoting always ends. It could panic only if a sum of thicknesses or of spine characters overflowed
-  64 bits, which is checked at run time. The proofs don't cover running out of memory.
+- Quoting always ends, and never panics outside the code that adds up thicknesses and spine
+  characters. That code is only tested for panics, and its sums are checked for overflow at run time.
+  The proofs don't cover running out of memory.
 
 **Only tested,** since the proofs stop at `pages.parse` and `quotes.quote`:
 - Reading the price list, and the command's options. On generated files and options, the command has

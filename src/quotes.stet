@@ -56,7 +56,7 @@ pub fn quote(thesis: [Page], bindery: Bindery, order: Order) -> Quote
       and names_thick_chapter(refusal, sheets.impose(thesis), sizes)
   }
 
-  // Only a sum of thicknesses or of characters could overflow, and no real book comes near that.
+  // These add up thicknesses and characters, which would overflow only far beyond any real book.
   claim never panics except [prelude.Slice.sum, Block.bound_thickness]
   claim terminates
 

@@ -57,5 +57,10 @@ expect_exit 0 quote --sheets
 expect_text out '500000  999999  1000000  chapter'
 expect_text out 'Volume 1: pages 1-1000000, 500,000 sheets'
 
+# A reader that stops early isn't a fault to report, but the exit code isn't 0 either.
+{ quote --sheets 2> err || echo $? > code; } | head -n 1 > out
+expect_text code 141
+[ ! -s err ] || { echo "expected no message, but got: $(cat err)"; exit 1; }
+
 expect_exit 0 "$PROGRAM" --help
 expect_text out usage
