@@ -60,6 +60,7 @@ pub fn parse(text: Str) -> List<Page> fails PageListError {
 
   var pages = List<Page>()
   for index, line in lines.split(text) {
+    // The pages so far are those of the lines so far, and no others.
     invariant pages.size == page_count(all_lines[..index])
     invariant every i in 0..index { has_pages_of(all_lines[i], pages) }
 
