@@ -15,6 +15,7 @@ data Options {
   cover: Text,                 // one of the bindery's covers
   copies: bindery.Copies = 1,  // how many copies to order
   spine: Text = "",            // the wording to letter on the spine
+  one_sided: Bool,             // print each page on the front of its own sheet
   rush: Text?,                 // one of the bindery's rush services
   sheets: Bool,                // list every sheet before the quote
 }
@@ -63,6 +64,7 @@ fn run(options: Options) {
     copies: options.copies,
     spine: read_spine(options.spine),
     rush: options.rush,
+    one_sided: options.one_sided,
   }
 
   quoted = quotes.quote(thesis, prices, order) catch e { fail Failure.refused("{e}") }

@@ -7,6 +7,8 @@ import ./samples { Sample, Stock }
 const example_thesis: [u8] = embed "../example/thesis.txt"
 const example_bindery: [u8] = embed "../example/bindery.json"
 const cloth = "thesis.txt bindery.json --paper bond --cover cloth"
+const card = "thesis.txt bindery.json --paper bond --cover card"
+const short_thesis = "1-3\n4-6 chapter\n7 color\n8 foldout color\n9-10 chapter\n"
 
 fn with_tool(scene: fn()) {
   files = [("thesis.txt", example_thesis), ("bindery.json", example_bindery)]
@@ -75,6 +77,23 @@ test "--sheets lists each volume's sheets before the quote" with scenarios {
     write_file("bindery.json", example_bindery.replace(": 30,", ": 5.6,"))
     expect run_command("{cloth} --sheets")
       == CommandResult { stdout: "{plan}\n\n{run_command(cloth).stdout}" }
+  })
+}
+
+test "--one-sided puts each page on its own sheet" with scenarios {
+  expected = """
+    Volume 1: pages 1-10, 10 sheets, 10 blank sides, 2.15 mm thick
+
+    Black-and-white sheets  8 x 0.12   0.96
+    Color sheets            1 x 0.75   0.75
+    Color foldouts          1 x 4.00   4.00
+    Covers                  1 x 9.50   9.50
+    Each copy                         15.21
+    Total for 1 copy                  15.21
+    """
+  with_tool(() => {
+    write_file("thesis.txt", short_thesis)
+    expect run_command("{card} --one-sided") == CommandResult { stdout: "{expected}\n" }
   })
 }
 
@@ -219,10 +238,11 @@ test "the command prints the library's quote for any files and options" (
   quoted = quotes.quote(sample.thesis(), sample.bindery(), order)
   spine = shlex.join(["--spine", order.spine])
   rush = if order.rush is some(name) { "--rush {name}" } else { "" }
+  sides = if sample.one_sided { "--one-sided" } else { "" }
   with_tool(() => {
     write_file("thesis.txt", page_list_of(sample, line_break.text))
     write_file("bindery.json", price_list_of(sample))
-    expect run_command("{cloth} --sheets --copies {order.copies} {spine} {rush}")
+    expect run_command("{cloth} --sheets --copies {order.copies} {spine} {rush} {sides}")
       == CommandResult { stdout: "{report.sheet_plan(quoted)}\n{report.summary(quoted, order)}" }
   })
 }

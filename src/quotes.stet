@@ -9,7 +9,7 @@ import ./charges {
 import ./lettering
 import ./money { TooLarge, fits }
 import ./pages { Page }
-import ./sheets { Sheet, has_no_needless_blank, is_laid_out_well, pages_in }
+import ./sheets { Sheet, has_every_back_blank, has_no_needless_blank, is_laid_out_well, pages_in }
 import ./totals { Totals, adds_up, undiscounted_cents }
 import ./volumes {
   Block, ChapterTooThick, Millimeters, Thicknesses, breaks_at_chapters, has_no_division, is_fewest,
@@ -23,6 +23,7 @@ pub data Order {
   copies: Copies = 1,
   spine: Text = "",
   rush: Text? = none,
+  one_sided: Bool = false,
 }
 
 // `thickness` includes the cover, and `characters` is how many of the spine's are charged for.
@@ -40,10 +41,11 @@ pub NoPages is Shown {
 pub fn quote(thesis: [Page], bindery: Bindery, order: Order) -> Quote
     fails NoPages | NotOffered | ChapterTooThick | TooLarge {
   // An order that the bindery can make is quoted, unless its price is too large to work out.
-  claim can_make(sheets.impose(thesis), bindery, order) == (succeeds or fails TooLarge {})
+  claim can_make(sheets.impose(thesis, order.one_sided), bindery, order)
+    == (succeeds or fails TooLarge {})
   claim if fails TooLarge {}
       and sizes_for(bindery, order) is some(sizes)
-      and volumes.divide(sheets.impose(thesis), sizes) returns blocks
+      and volumes.divide(sheets.impose(thesis, order.one_sided), sizes) returns blocks
       and bind(blocks, sizes, order.spine) returns bound {
     is_too_dear(bound, bindery, order)
   }
@@ -53,7 +55,7 @@ pub fn quote(thesis: [Page], bindery: Bindery, order: Order) -> Quote
   claim if fails NotOffered(refusal) { is_not_offered(refusal, bindery, order) }
   claim if fails ChapterTooThick(refusal) {
     sizes_for(bindery, order) is some(sizes)
-      and names_thick_chapter(refusal, sheets.impose(thesis), sizes)
+      and names_thick_chapter(refusal, sheets.impose(thesis, order.one_sided), sizes)
   }
 
   // These add up thicknesses and characters, which would overflow only far beyond any real book.
@@ -63,12 +65,14 @@ pub fn quote(thesis: [Page], bindery: Bindery, order: Order) -> Quote
   // Every page appears once, in order.
   claim if succeeds { pages_in(sheets_of(result)) == thesis }
 
-  // Chapters open on the right, foldouts have their own sheets, and there are no other blanks.
+  // Chapters open on the right, foldouts have their own sheets, and there are no other blanks,
+  // except that a one-sided copy has every back blank.
   claim if succeeds {
     every sheet in sheets_of(result) { is_laid_out_well(sheet) }
   }
 
-  claim if succeeds { has_no_needless_blank(sheets_of(result)) }
+  claim if succeeds and not order.one_sided { has_no_needless_blank(sheets_of(result)) }
+  claim if succeeds and order.one_sided { has_every_back_blank(sheets_of(result)) }
 
   // The book is divided only between chapters, and no volume is too thick for the binder.
   claim if succeeds { breaks_at_chapters(blocks_of(result)) }
@@ -117,7 +121,7 @@ pub fn quote(thesis: [Page], bindery: Bindery, order: Order) -> Quote
     max: bindery.max_thickness_mm,
   }
 
-  book = sheets.impose(thesis)
+  book = sheets.impose(thesis, order.one_sided)
   bound = bind(volumes.divide(book, sizes), sizes, order.spine)
 
   var bill = charges.for_printing(book, paper, bindery.foldout)

@@ -2,7 +2,7 @@ import ./bindery as price_list { NotOffered }
 import ./charges { Item }
 import ./money
 import ./pages
-import ./samples { Sample, sheets_for }
+import ./samples { Sample }
 import ./volumes { ChapterTooThick }
 
 const example: [u8] = embed "../example/bindery.json"
@@ -42,6 +42,13 @@ test "thicker paper or a thicker cover can take a second volume, with its own co
   expect quoted.volumes.map(volume => volume.thickness) == [21, 17.8]
   expect quantity_of(quoted, :cover) == 2
   expect quoted.totals.subtotal == 130 and quoted.totals.total == 370.50
+}
+
+test "a one-sided copy is thicker, so it can take more volumes or be refused" {
+  one_sided = Order { ..cloth, one_sided: true }
+  quoted = quote_for("1-200 chapter\n201-360 chapter", one_sided)
+  expect quoted.volumes.map(volume => volume.thickness) == [25, 21]
+  expect quote_for("1-251", one_sided) fails ChapterTooThick { thickness: 30.1, .. }
 }
 
 test "every volume's spine is lettered and charged for, with its number" {
@@ -117,7 +124,7 @@ test "any order is quoted as a plain model works it out" (sample: Sample) {
     characters += wording.characters + number.replace(" ", "").size
   }
 
-  printing = sample.chapters.flat_map(chapter => sheets_for(chapter)).sum(sheet => {
+  printing = sample.chapters.flat_map(chapter => sample.sheets_for(chapter)).sum(sheet => {
     if sheet.is_color { sample.stock(sheet).color } else { sample.stock(sheet).black }
   })
 

@@ -38,10 +38,11 @@ pub data Sample {
   rush: (Hundredths, Cents)?,
   copies: Count,
   wording: Wording,
+  one_sided: Bool,
 }
 
 // Returns whether each of the chapter's sheets is a foldout, and whether it has color.
-pub fn sheets_for(chapter: [Marks]) -> List<Marks> {
+pub fn Sample.sheets_for(self, chapter: [Marks]) -> List<Marks> {
   var sheets = List<Marks>(), has_free_back = false
   for page in chapter {
     if has_free_back and not page.is_foldout {
@@ -49,7 +50,7 @@ pub fn sheets_for(chapter: [Marks]) -> List<Marks> {
       has_free_back = false
     } else {
       sheets.push(page)
-      has_free_back = not page.is_foldout
+      has_free_back = not page.is_foldout and not @one_sided
     }
   }
 
@@ -61,7 +62,7 @@ pub fn Sample.stock(self, sheet: Marks) -> Stock {
 }
 
 pub fn Sample.chapter_microns(self) -> List<Int> {
-  @chapters.map(chapter => sheets_for(chapter).sum(sheet => @stock(sheet).microns))
+  @chapters.map(chapter => @sheets_for(chapter).sum(sheet => @stock(sheet).microns))
 }
 
 pub fn Sample.max_microns(self) -> Int {
@@ -123,5 +124,6 @@ pub fn Sample.order(self) -> Order {
     copies: @copies,
     spine: @wording.typed,
     rush: if @rush is none { none } else { "fast" },
+    one_sided: @one_sided,
   }
 }

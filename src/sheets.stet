@@ -21,22 +21,22 @@ fn can_share_sheet(front: Page, back: Page) -> Bool {
 }
 
 // Lays the pages out on both sides of each sheet, leaving a back blank where the next page can't
-// go there.
-pub fn impose(pages: [Page]) -> List<Sheet> {
+// go there. A one-sided copy has every back blank.
+pub fn impose(pages: [Page], one_sided: Bool = false) -> List<Sheet> {
   claim pages_in(result) == pages
   claim every sheet in result { is_laid_out_well(sheet) }
-  claim has_no_needless_blank(result)
+  claim if one_sided { has_every_back_blank(result) } else { has_no_needless_blank(result) }
 
   var sheets = List<Sheet>(), at = 0
   while at < pages.size {
     // The sheets so far hold just the pages so far.
     invariant 0 <= at <= pages.size and pages_in(sheets) == pages[..at]
-    invariant if at < pages.size and sheets.size > 0 {
+    invariant if not one_sided and at < pages.size and sheets.size > 0 {
       may_come_before(sheets[sheets.size - 1], pages[at])
     }
 
     front = pages[at]
-    if pages.get(at + 1) is some(back) and can_share_sheet(front, back) {
+    if not one_sided and pages.get(at + 1) is some(back) and can_share_sheet(front, back) {
       sheets.push(Sheet { front, back })
       at += 2
     } else {
@@ -62,6 +62,10 @@ pub spec fn is_laid_out_well(sheet: Sheet) -> Bool {
   } else {
     true
   }
+}
+
+pub spec fn has_every_back_blank(sheets: [Sheet]) -> Bool {
+  every sheet in sheets { sheet.back is none }
 }
 
 // Apart from the book's last side, a blank is there only for a chapter or a foldout.
