@@ -44,8 +44,8 @@ range, `chapter` marks just the first page. `#` starts a comment, which ends wit
 | Field | What it holds |
 |-|-|
 | `max_thickness_mm` | The thickest volume that the binder takes, with its cover |
-| `papers` | By name, one sheet's `thickness_mm` and its `black` and `color` prices |
-| `foldout` | The same for a foldout, measured folded. Its price replaces the paper's |
+| `papers` | By name, one sheet's `thickness_mm` and its `black` and `color` prices. An optional `one_sided`, such as `{"black": 0.08, "color": 0.5}`, replaces both prices in a one-sided copy |
+| `foldout` | The same for a foldout, measured folded, but with no `one_sided`. Its price replaces the paper's |
 | `covers` | By name, the `thickness_mm` of both boards, and the `price` for each volume |
 | `lettering_per_character` | The price of each character on a spine, apart from spaces |
 | `discounts` (optional) | Tiers, each with `min_copies` and `percent`. The best one reached applies |

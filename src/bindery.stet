@@ -9,8 +9,26 @@ import ./volumes { Thickness }
 // Paper of no thickness would let any book through the binder's limit.
 pub type PaperThickness = Thickness where it > 0, "must be more than 0"
 
-// The prices are for one sheet, whether it's printed on one side or on both.
-pub data Paper { thickness_mm: PaperThickness, black: Price, color: Price }
+pub data OneSidedPrices { black: Price, color: Price }
+
+// The prices are for one sheet, even if its back is blank. Only a copy that's one-sided throughout
+// pays the `one_sided` prices.
+pub data Paper {
+  thickness_mm: PaperThickness,
+  black: Price,
+  color: Price,
+  one_sided: OneSidedPrices? = none,
+}
+
+pub Paper is Json { null_is_none = false }
+
+// Returns the paper at the prices that a one-sided copy pays.
+pub fn Paper.for_one_side(self) -> Paper {
+  prices = @one_sided else return self
+  Paper { ..self, black: prices.black, color: prices.color }
+}
+
+pub type FoldoutPaper = Paper where it.one_sided is none, "can't have one_sided prices"
 
 // The thickness is that of both boards, and the price is for covering and binding one volume.
 pub data Cover { thickness_mm: Thickness, price: Price }
@@ -26,7 +44,7 @@ pub data Rush { percent: Percent = 0, per_order: Price = 0 }
 pub data Bindery {
   max_thickness_mm: Thickness,
   papers: Map<Text, Paper>,
-  foldout: Paper,  // Its thickness is measured folded.
+  foldout: FoldoutPaper,  // Its thickness is measured folded.
   covers: Map<Text, Cover>,
   lettering_per_character: Price,
   discounts: List<Discount> = [],

@@ -43,3 +43,22 @@ test "a misspelled field or a repeated name is refused" {
   expect parse_with(`"price": 38`, `"price": 38, "prise": 40`) fails json.Error { .. }
   expect parse_with("cotton", "bond") fails json.Error { .. }
 }
+
+test "a paper's one-sided prices are read, and both are required" {
+  priced = parse_with("0.75", `0.75, "one_sided": {"black": 0.08, "color": 0.5}`)
+  expect priced.paper("bond").one_sided == OneSidedPrices { black: 0.08, color: 0.50 }
+
+  prices = each(
+    `{"black": 0.08}`,
+    `{"color": 0.5}`,
+    `{"black": -1, "color": 0.5}`,
+    `{"black": 0.08, "color": 0.5, "thickness_mm": 1}`,
+    "null",
+  )
+  expect parse_with("0.75", `0.75, "one_sided": ` + prices) fails json.Error { .. }
+}
+
+test "one-sided prices on the foldout are refused" {
+  prices = each(`{"black": 1, "color": 2}`, "null")
+  expect parse_with("2.5", `2.5, "one_sided": ` + prices) fails json.Error { .. }
+}

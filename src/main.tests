@@ -2,13 +2,14 @@
 import shlex
 import system
 import server/scenarios { CommandResult, run_command, write_file }
-import ./samples { Sample, Stock }
+import ./samples { Cents, Sample, Stock }
 
 const example_thesis: [u8] = embed "../example/thesis.txt"
 const example_bindery: [u8] = embed "../example/bindery.json"
 const cloth = "thesis.txt bindery.json --paper bond --cover cloth"
 const card = "thesis.txt bindery.json --paper bond --cover card"
 const short_thesis = "1-3\n4-6 chapter\n7 color\n8 foldout color\n9-10 chapter\n"
+const one_sided_field = `, "one_sided": {"black": 0.08, "color": 0.5}`
 
 fn with_tool(scene: fn()) {
   files = [("thesis.txt", example_thesis), ("bindery.json", example_bindery)]
@@ -94,6 +95,36 @@ test "--one-sided puts each page on its own sheet" with scenarios {
   with_tool(() => {
     write_file("thesis.txt", short_thesis)
     expect run_command("{card} --one-sided") == CommandResult { stdout: "{expected}\n" }
+  })
+}
+
+test "one-sided prices are paid by a one-sided copy's paper, and nothing else" with scenarios {
+  expected = """
+    Volume 1: pages 1-10, 10 sheets, 10 blank sides, 2.15 mm thick
+
+    Black-and-white sheets  8 x 0.08   0.64
+    Color sheets            1 x 0.50   0.50
+    Color foldouts          1 x 4.00   4.00
+    Covers                  1 x 9.50   9.50
+    Each copy                         14.64
+    Total for 1 copy                  14.64
+    """
+  with_tool(() => {
+    write_file("thesis.txt", short_thesis)
+    two_sided = run_command(card)
+    expect two_sided.stdout.contains("6 sheets, 2 blank sides")
+    expect two_sided.stdout.ends_with(" 14.73\n")
+
+    write_file("bindery.json", example_bindery.replace("0.75", "0.75" + one_sided_field))
+    expect run_command("{card} --one-sided") == CommandResult { stdout: "{expected}\n" }
+    expect run_command(card) == two_sided
+  })
+}
+
+test "one-sided prices on the foldout exit with 2" with scenarios {
+  with_tool(() => {
+    write_file("bindery.json", example_bindery.replace("2.5", "2.5" + one_sided_field))
+    expect run_command(card) == failure(2, "bindery.json: foldout: can't have one_sided prices")
   })
 }
 
@@ -196,8 +227,14 @@ fn page_list_of(sample: Sample, line_break: Str) -> Text {
 fn hundredths(number: Int) -> Text { "{number / 100}.{(number % 100).zero_pad(2)}" }
 fn thousandths(number: Int) -> Text { "{number / 1000}.{(number % 1000).zero_pad(3)}" }
 
-fn json_of(stock: Stock) -> Text {
-  "\{\"thickness_mm\": {thousandths(stock.microns)}, "
+fn json_of(stock: Stock, one_sided_prices: (Cents, Cents)? = none) -> Text {
+  one_sided = if one_sided_prices is some((black, color)) {
+    "\"one_sided\": \{\"black\": {hundredths(black)}, \"color\": {hundredths(color)}}, "
+  } else {
+    ""
+  }
+
+  "\{\"thickness_mm\": {thousandths(stock.microns)}, {one_sided}"
     + "\"black\": {hundredths(stock.black)}, \"color\": {hundredths(stock.color)}}"
 }
 
@@ -211,7 +248,7 @@ fn price_list_of(sample: Sample) -> Text {
   """
     \{
       "max_thickness_mm": {thousandths(sample.max_microns())},
-      "papers": \{ "bond": {json_of(sample.paper)} },
+      "papers": \{ "bond": {json_of(sample.paper, sample.one_sided_prices)} },
       "foldout": {json_of(sample.foldout)},
       "covers": \{ "cloth": \{
         "thickness_mm": {thousandths(sample.cover_microns)},

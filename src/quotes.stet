@@ -2,7 +2,7 @@
 
 pub module
 
-import ./bindery { Bindery, Copies, NotOffered, Rush }
+import ./bindery { Bindery, Copies, NotOffered, Paper, Rush }
 import ./charges {
   Charge, bills_for, cents_in, has_no_color_charge, itemizes_printing, printing_cents,
 }
@@ -124,7 +124,8 @@ pub fn quote(thesis: [Page], bindery: Bindery, order: Order) -> Quote
   book = sheets.impose(thesis, order.one_sided)
   bound = bind(volumes.divide(book, sizes), sizes, order.spine)
 
-  var bill = charges.for_printing(book, paper, bindery.foldout)
+  priced_paper = if order.one_sided { paper.for_one_side() } else { paper }
+  var bill = charges.for_printing(book, priced_paper, bindery.foldout)
   bill.push(charges.charge(:cover, bound.size, cover.price))
   characters = bound.sum(volume => volume.characters)
   bill.push(charges.charge(:lettering, characters, bindery.lettering_per_character))
@@ -191,6 +192,16 @@ spec fn sizes_for(bindery: Bindery, order: Order) -> Thicknesses? {
   }
 }
 
+// A paper's one-sided prices replace its usual ones in a one-sided copy, and only there.
+spec fn priced_paper_for(bindery: Bindery, order: Order) -> Paper? {
+  paper = try bindery.papers.get(order.paper)
+  if order.one_sided and paper.one_sided is some(prices) {
+    Paper { ..paper, black: prices.black, color: prices.color }
+  } else {
+    paper
+  }
+}
+
 spec fn rush_for(bindery: Bindery, order: Order) -> Rush? {
   name = order.rush else return Rush { percent: 0, per_order: 0 }
   bindery.rush.get(name)
@@ -246,7 +257,7 @@ spec fn applies_discount_and_rush(amounts: Totals, bindery: Bindery, order: Orde
 
 // What one copy of these volumes costs, before any discount or rush.
 spec fn cents_for(bound: [Volume], bindery: Bindery, order: Order) -> Int? {
-  paper = try bindery.papers.get(order.paper)
+  paper = try priced_paper_for(bindery, order)
   cover = try bindery.covers.get(order.cover)
   printing_cents(sheets_in(bound.map(volume => volume.contents)), paper, bindery.foldout)
     + bound.size * cover.price.units
@@ -254,7 +265,7 @@ spec fn cents_for(bound: [Volume], bindery: Bindery, order: Order) -> Int? {
 }
 
 spec fn itemizes_contents(quoted: Quote, bindery: Bindery, order: Order) -> Bool {
-  paper = bindery.papers.get(order.paper) else return false
+  paper = priced_paper_for(bindery, order) else return false
   cover = bindery.covers.get(order.cover) else return false
   lines = quoted.charges
   characters = quoted.volumes.sum(volume => volume.characters)

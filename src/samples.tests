@@ -1,6 +1,6 @@
 // Generated orders that can always be quoted, for the tests of the quote, the report and the
 // command. A Sample holds only plain numbers, so that a test can work out its own answer from them.
-import ./bindery { Bindery, Cover, Discount, Paper, Rush }
+import ./bindery { Bindery, Cover, Discount, OneSidedPrices, Paper, Rush }
 import ./money { Money, Percent }
 import ./pages { Page }
 import ./quotes { Order }
@@ -29,6 +29,7 @@ pub data Sample {
   chapters: Chapters,
   has_front_matter: Bool,
   paper: Stock,
+  one_sided_prices: (Cents, Cents)?,
   foldout: Stock,
   cover_microns: Int where 0 <= it <= 6_000,
   spare: Int where 0 <= it <= 9_000,
@@ -58,7 +59,12 @@ pub fn Sample.sheets_for(self, chapter: [Marks]) -> List<Marks> {
 }
 
 pub fn Sample.stock(self, sheet: Marks) -> Stock {
-  if sheet.is_foldout { @foldout } else { @paper }
+  if sheet.is_foldout { return @foldout }
+  if @one_sided and @one_sided_prices is some((black, color)) {
+    return Stock { ..@paper, black, color }
+  }
+
+  @paper
 }
 
 pub fn Sample.chapter_microns(self) -> List<Int> {
@@ -99,11 +105,16 @@ pub fn Sample.bindery(self) -> Bindery {
     price: Money.units(@cover_price),
   }
 
+  one_sided = @one_sided_prices.map(((black, color)) => OneSidedPrices {
+    black: Money.units(black),
+    color: Money.units(color),
+  })
+
   // The rush service is on offer even if it isn't ordered.
   (percent, fee) = @rush else (5_000, 1_500)
   Bindery {
     max_thickness_mm: Millimeters.units(@max_microns()),
-    papers: Map.of_pairs([("bond", paper_of(@paper))]),
+    papers: Map.of_pairs([("bond", Paper { ..paper_of(@paper), one_sided })]),
     foldout: paper_of(@foldout),
     covers: Map.of_pairs([("cloth", cover)]),
     lettering_per_character: Money.units(@character_price),
