@@ -29,7 +29,8 @@ Rush fee for the order                 15.00
 Total for 4 copies                    885.96
 ```
 
-Add `--one-sided` to print each page on the front of its own sheet.
+Add `--one-sided` to print each page on the front of its own sheet, and `--no-color` to print color
+pages in black and white.
 
 Add `--sheets` to see what's on each sheet. The exit code is 1 if the order can't be quoted, 2 for a
 mistake in a file or an option, and 3 if the quote couldn't be written. If it's piped to a program

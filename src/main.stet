@@ -16,6 +16,7 @@ data Options {
   copies: bindery.Copies = 1,  // how many copies to order
   spine: Text = "",            // the wording to letter on the spine
   one_sided: Bool,             // print each page on the front of its own sheet
+  no_color: Bool,              // print color pages in black and white
   rush: Text?,                 // one of the bindery's rush services
   sheets: Bool,                // list every sheet before the quote
 }
@@ -65,6 +66,7 @@ fn run(options: Options) {
     spine: read_spine(options.spine),
     rush: options.rush,
     one_sided: options.one_sided,
+    no_color: options.no_color,
   }
 
   quoted = quotes.quote(thesis, prices, order) catch e { fail Failure.refused("{e}") }

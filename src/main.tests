@@ -128,6 +128,47 @@ test "one-sided prices on the foldout exit with 2" with scenarios {
   })
 }
 
+test "--no-color charges the black rate for every sheet and foldout" with scenarios {
+  expected = """
+    Volume  Sheet  Front   Back  Notes
+         1      1      1      2
+         1      2      3  blank
+         1      3      4      5  chapter
+         1      4      6      7
+         1      5      8  blank  foldout
+         1      6      9     10  chapter
+
+    Volume 1: pages 1-10, 6 sheets, 2 blank sides, 1.75 mm thick
+
+    Black-and-white sheets    5 x 0.12   0.60
+    Black-and-white foldouts  1 x 2.50   2.50
+    Covers                    1 x 9.50   9.50
+    Each copy                           12.60
+    Total for 1 copy                    12.60
+    """
+  with_tool(() => {
+    write_file("thesis.txt", short_thesis)
+    expect run_command("{card} --no-color --sheets") == CommandResult { stdout: "{expected}\n" }
+  })
+}
+
+test "--no-color with --one-sided charges the one-sided black rate" with scenarios {
+  expected = """
+    Volume 1: pages 1-10, 10 sheets, 10 blank sides, 2.15 mm thick
+
+    Black-and-white sheets    9 x 0.08   0.72
+    Black-and-white foldouts  1 x 2.50   2.50
+    Covers                    1 x 9.50   9.50
+    Each copy                           12.72
+    Total for 1 copy                    12.72
+    """
+  with_tool(() => {
+    write_file("thesis.txt", short_thesis)
+    write_file("bindery.json", example_bindery.replace("0.75", "0.75" + one_sided_field))
+    expect run_command("{card} --no-color --one-sided") == CommandResult { stdout: "{expected}\n" }
+  })
+}
+
 test "a page list with bare carriage returns is quoted in full" with scenarios {
   expected = """
     Volume 1: pages 1-9, 5 sheets, 1 blank side, 5.5 mm thick
@@ -276,10 +317,11 @@ test "the command prints the library's quote for any files and options" (
   spine = shlex.join(["--spine", order.spine])
   rush = if order.rush is some(name) { "--rush {name}" } else { "" }
   sides = if sample.one_sided { "--one-sided" } else { "" }
+  color = if sample.no_color { "--no-color" } else { "" }
   with_tool(() => {
     write_file("thesis.txt", page_list_of(sample, line_break.text))
     write_file("bindery.json", price_list_of(sample))
-    expect run_command("{cloth} --sheets --copies {order.copies} {spine} {rush} {sides}")
+    expect run_command("{cloth} --sheets --copies {order.copies} {spine} {rush} {sides} {color}")
       == CommandResult { stdout: "{report.sheet_plan(quoted)}\n{report.summary(quoted, order)}" }
   })
 }

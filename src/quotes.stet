@@ -24,6 +24,7 @@ pub data Order {
   spine: Text = "",
   rush: Text? = none,
   one_sided: Bool = false,
+  no_color: Bool = false,
 }
 
 // `thickness` includes the cover, and `characters` is how many of the spine's are charged for.
@@ -41,11 +42,10 @@ pub NoPages is Shown {
 pub fn quote(thesis: [Page], bindery: Bindery, order: Order) -> Quote
     fails NoPages | NotOffered | ChapterTooThick | TooLarge {
   // An order that the bindery can make is quoted, unless its price is too large to work out.
-  claim can_make(sheets.impose(thesis, order.one_sided), bindery, order)
-    == (succeeds or fails TooLarge {})
+  claim can_make(lay_out(thesis, order), bindery, order) == (succeeds or fails TooLarge {})
   claim if fails TooLarge {}
       and sizes_for(bindery, order) is some(sizes)
-      and volumes.divide(sheets.impose(thesis, order.one_sided), sizes) returns blocks
+      and volumes.divide(lay_out(thesis, order), sizes) returns blocks
       and bind(blocks, sizes, order.spine) returns bound {
     is_too_dear(bound, bindery, order)
   }
@@ -55,15 +55,15 @@ pub fn quote(thesis: [Page], bindery: Bindery, order: Order) -> Quote
   claim if fails NotOffered(refusal) { is_not_offered(refusal, bindery, order) }
   claim if fails ChapterTooThick(refusal) {
     sizes_for(bindery, order) is some(sizes)
-      and names_thick_chapter(refusal, sheets.impose(thesis, order.one_sided), sizes)
+      and names_thick_chapter(refusal, lay_out(thesis, order), sizes)
   }
 
   // These add up thicknesses and characters, which would overflow only far beyond any real book.
   claim never panics except [prelude.Slice.sum, Block.bound_thickness]
   claim terminates
 
-  // Every page appears once, in order.
-  claim if succeeds { pages_in(sheets_of(result)) == thesis }
+  // Every page appears once, in order, and as it was given unless its color is left out.
+  claim if succeeds { pages_in(sheets_of(result)) == as_printed(thesis, order) }
 
   // Chapters open on the right, foldouts have their own sheets, and there are no other blanks,
   // except that a one-sided copy has every back blank.
@@ -105,8 +105,8 @@ pub fn quote(thesis: [Page], bindery: Bindery, order: Order) -> Quote
     }
   }
 
-  // A student whose thesis has no color is never charged for any.
-  claim if succeeds and thesis.all(page => not page.is_color) {
+  // A student whose thesis has no color, or who asks for none, is never charged for any.
+  claim if succeeds and (order.no_color or thesis.all(page => not page.is_color)) {
     has_no_color_charge(result.charges)
   }
 
@@ -121,7 +121,7 @@ pub fn quote(thesis: [Page], bindery: Bindery, order: Order) -> Quote
     max: bindery.max_thickness_mm,
   }
 
-  book = sheets.impose(thesis, order.one_sided)
+  book = lay_out(thesis, order)
   bound = bind(volumes.divide(book, sizes), sizes, order.spine)
 
   priced_paper = if order.one_sided { paper.for_one_side() } else { paper }
@@ -136,6 +136,11 @@ pub fn quote(thesis: [Page], bindery: Bindery, order: Order) -> Quote
     charges: bill,
     totals: totals.work_out(subtotal, order.copies, bindery.discounts, rush),
   }
+}
+
+fn lay_out(thesis: [Page], order: Order) -> List<Sheet> {
+  if not order.no_color { return sheets.impose(thesis, order.one_sided) }
+  sheets.impose(thesis.map(page => Page { ..page, is_color: false }), order.one_sided)
 }
 
 fn bind(blocks: [Block], sizes: Thicknesses, wording: Str) -> List<Volume> {
@@ -178,6 +183,10 @@ pub proof fn larger_order_is_no_dearer_per_copy(
     prove small.totals.subtotal == large.totals.subtotal
     prove small.totals.discount <= large.totals.discount
   }
+}
+
+spec fn as_printed(thesis: [Page], order: Order) -> [Page] {
+  if order.no_color { thesis.map(page => Page { ..page, is_color: false }) } else { thesis }
 }
 
 spec fn blocks_of(quoted: Quote) -> [Block] { quoted.volumes.map(volume => volume.contents) }

@@ -125,7 +125,8 @@ test "any order is quoted as a plain model works it out" (sample: Sample) {
   }
 
   printing = sample.chapters.flat_map(chapter => sample.sheets_for(chapter)).sum(sheet => {
-    if sheet.is_color { sample.stock(sheet).color } else { sample.stock(sheet).black }
+    stock = sample.stock(sheet)
+    if sheet.is_color and not sample.no_color { stock.color } else { stock.black }
   })
 
   subtotal = printing + count * sample.cover_price + characters * sample.character_price
@@ -135,6 +136,17 @@ test "any order is quoted as a plain model works it out" (sample: Sample) {
   per_copy = discounted + nearest_cent(discounted, rush_percent)
   expect quoted.totals.subtotal.units == subtotal
   expect quoted.totals.total.units == per_copy * sample.copies + rush_fee
+}
+
+fn layout_of(sample: Sample) -> List<List<(Int, Int?)>> {
+  quote(sample.thesis(), sample.bindery(), sample.order()).volumes.map(volume => {
+    volume.contents.sheets.map(sheet => (sheet.front.number, sheet.back?.number))
+  })
+}
+
+test "leaving out the color moves no page to another side or volume" (sample: Sample) {
+  expect layout_of(Sample { ..sample, no_color: true })
+    == layout_of(Sample { ..sample, no_color: false })
 }
 
 test "a chapter that just fits is quoted, and one that's a micron too thick is refused" (
@@ -154,6 +166,8 @@ test "any pages and prices give a quote or a refusal, without a panic" (
   cover: price_list.Cover,
   copies: Copies,
   spine: Text,
+  one_sided: Bool,
+  no_color: Bool,
 ) {
   offering = Bindery {
     ..prices,
@@ -161,6 +175,7 @@ test "any pages and prices give a quote or a refusal, without a panic" (
     covers: Map.of_pairs([("cloth", cover)]),
   }
 
-  quoted = quote(thesis, offering, Order { ..cloth, copies, spine }) catch _ { return }
+  order = Order { ..cloth, copies, spine, one_sided, no_color }
+  quoted = quote(thesis, offering, order) catch _ { return }
   expect quoted.volumes.all(volume => volume.thickness <= prices.max_thickness_mm)
 }

@@ -140,7 +140,7 @@ test "the sheet plan shows each page once, on its sheet, with the right notes" (
       var notes = List<Str>()
       if sides.any(page => page.starts_chapter) { notes.push("chapter") }
       if sides.any(page => page.is_foldout) { notes.push("foldout") }
-      if sides.any(page => page.is_color) { notes.push("color") }
+      if sides.any(page => page.is_color) and not sample.no_color { notes.push("color") }
       expect words[4..] == notes
 
       shown.append(sides.map(page => page.number))

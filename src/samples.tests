@@ -40,6 +40,7 @@ pub data Sample {
   copies: Count,
   wording: Wording,
   one_sided: Bool,
+  no_color: Bool,
 }
 
 // Returns whether each of the chapter's sheets is a foldout, and whether it has color.
@@ -136,5 +137,6 @@ pub fn Sample.order(self) -> Order {
     spine: @wording.typed,
     rush: if @rush is none { none } else { "fast" },
     one_sided: @one_sided,
+    no_color: @no_color,
   }
 }
