@@ -14,9 +14,12 @@ pub fn spine_for(wording: Str, number: Int, count: Int) -> Text {
   }
 
   if count_characters(wording) == 0 { return "" }
-  title = unicode.words(wording).join(" ")
+  title = on_one_line(wording)
   if count == 1 { title } else { "{title} Vol. {number}" }
 }
+
+// Returns the wording with one space between its words, and none at either end.
+pub fn on_one_line(wording: Str) -> Text { unicode.words(wording).join(" ") }
 
 // Counts the characters that a person would see, so that a letter with an accent is one, however
 // it was typed, and a space is none.
