@@ -261,7 +261,8 @@ spec fn is_bindable(volume: Volume, bindery: Bindery, order: Order) -> Bool {
 }
 
 spec fn applies_discount_and_rush(amounts: Totals, bindery: Bindery, order: Order) -> Bool {
-  rush_for(bindery, order) is some(rush) and adds_up(amounts, order.copies, bindery.discounts, rush)
+  rush_for(bindery, order) is some(rush)
+    and adds_up(amounts, order.copies, order.copies, bindery.discounts, rush)
 }
 
 // What one copy of these volumes costs, before any discount or rush.

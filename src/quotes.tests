@@ -104,11 +104,6 @@ fn best_division(sample: Sample) -> (Int, Int) {
   (count, thickest[chapters.size])
 }
 
-fn nearest_cent(cents: Int, hundredths_of_percent: Int) -> Int {
-  exact = cents * hundredths_of_percent
-  exact / 10_000 + Int(exact % 10_000 >= 5_000)
-}
-
 // The claims are only as right as their spec functions, and this shares nothing with those.
 test "any order is quoted as a plain model works it out" (sample: Sample) {
   quoted = quote(sample.thesis(), sample.bindery(), sample.order())
@@ -130,10 +125,8 @@ test "any order is quoted as a plain model works it out" (sample: Sample) {
   })
 
   subtotal = printing + count * sample.cover_price + characters * sample.character_price
-  reached = sample.tiers.filter(tier => tier.0 <= sample.copies).map(tier => tier.1)
-  discounted = subtotal - nearest_cent(subtotal, reached.max() else 0)
-  (rush_percent, rush_fee) = sample.rush else (0, 0)
-  per_copy = discounted + nearest_cent(discounted, rush_percent)
+  per_copy = sample.cents_per_copy(subtotal, sample.copies)
+  (_, rush_fee) = sample.rush else (0, 0)
   expect quoted.totals.subtotal.units == subtotal
   expect quoted.totals.total.units == per_copy * sample.copies + rush_fee
 }

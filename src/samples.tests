@@ -4,6 +4,7 @@ import ./bindery { Bindery, Cover, Discount, OneSidedPrices, Paper, Rush }
 import ./money { Money, Percent }
 import ./pages { Page }
 import ./quotes { Order }
+import ./sets { CopySet, CopySets }
 import ./volumes { Millimeters }
 
 pub type Cents = Int where 0 <= it <= 250_000
@@ -76,6 +77,18 @@ pub fn Sample.max_microns(self) -> Int {
   @cover_microns + (@chapter_microns().max() else panic("there's a chapter")) + @spare
 }
 
+fn nearest_cent(cents: Int, hundredths_of_percent: Int) -> Int {
+  exact = cents * hundredths_of_percent
+  exact / 10_000 + Int(exact % 10_000 >= 5_000)
+}
+
+pub fn Sample.cents_per_copy(self, subtotal: Int, order_copies: Int) -> Int {
+  reached = @tiers.filter(tier => tier.0 <= order_copies).map(tier => tier.1)
+  discounted = subtotal - nearest_cent(subtotal, reached.max() else 0)
+  (rush_percent, _) = @rush else (0, 0)
+  discounted + nearest_cent(discounted, rush_percent)
+}
+
 pub fn Sample.thesis(self) -> List<Page> {
   var thesis = List<Page>()
   for index, chapter in @chapters {
@@ -139,4 +152,44 @@ pub fn Sample.order(self) -> Order {
     one_sided: @one_sided,
     no_color: @no_color,
   }
+}
+
+// The sets are small, so that it often takes several to reach a tier.
+pub data Choice {
+  copies: Int where 1 <= it <= 4,
+  wording: Wording,
+  one_sided: Bool,
+  no_color: Bool,
+}
+
+pub type Choices = List<Choice> where 1 <= it.size <= 20
+
+// An order with a set for each choice, which takes its thesis, prices and rush from `base`.
+pub data OrderSample { base: Sample, choices: Choices }
+
+// Each set as an order of its own.
+pub fn OrderSample.samples(self) -> List<Sample> {
+  @choices.map(choice => Sample {
+    ..@base,
+    copies: choice.copies,
+    wording: choice.wording,
+    one_sided: choice.one_sided,
+    no_color: choice.no_color,
+  })
+}
+
+// A binder that can take the one-sided copies can take any.
+pub fn OrderSample.thickest(self) -> Sample { Sample { ..@base, one_sided: true } }
+pub fn OrderSample.bindery(self) -> Bindery { @thickest().bindery() }
+
+pub fn OrderSample.sets(self) -> CopySets {
+  List.filled_by(@choices.size, index => CopySet {
+    name: "Set {index + 1}",
+    paper: "bond",
+    cover: "cloth",
+    copies: @choices[index].copies,
+    spine: @choices[index].wording.typed,
+    one_sided: @choices[index].one_sided,
+    no_color: @choices[index].no_color,
+  })
 }

@@ -32,9 +32,20 @@ fn discount_for(copies: Copies, tiers: [Discount]) -> DiscountPercent {
 
 pub fn work_out(subtotal: Price, copies: Copies, tiers: [Discount], rush: Rush) -> Totals
     fails money.TooLarge {
+  work_out_part(subtotal, copies, copies, tiers, rush)
+}
+
+// Works out `copies` like copies, at the discount that all of `order_copies` earn together.
+pub fn work_out_part(
+  subtotal: Price,
+  copies: Copies,
+  order_copies: Copies,
+  tiers: [Discount],
+  rush: Rush,
+) -> Totals fails money.TooLarge {
   claim if fits(undiscounted_cents(subtotal.units, copies, rush)) { succeeds }
   claim if succeeds {
-    result.subtotal == subtotal and adds_up(result, copies, tiers, rush)
+    result.subtotal == subtotal and adds_up(result, copies, order_copies, tiers, rush)
   }
 
   // A discount never pays the student to take a copy, and nobody pays for a rush they didn't order.
@@ -43,7 +54,7 @@ pub fn work_out(subtotal: Price, copies: Copies, tiers: [Discount], rush: Rush) 
     result.total.units <= subtotal.units * copies
   }
 
-  discount_percent = discount_for(copies, tiers)
+  discount_percent = discount_for(order_copies, tiers)
   discount = money.share(subtotal, discount_percent)
   discounted: Price = subtotal - discount
   rush_per_copy = money.share(discounted, rush.percent)
@@ -72,9 +83,15 @@ pub spec fn undiscounted_cents(subtotal: Int, copies: Int, rush: Rush) -> Int {
   (subtotal + share_in_cents(subtotal, rush.percent)) * copies + rush.per_order.units
 }
 
-pub spec fn adds_up(totals: Totals, copies: Int, tiers: [Discount], rush: Rush) -> Bool {
+pub spec fn adds_up(
+  totals: Totals,
+  copies: Int,
+  order_copies: Int,
+  tiers: [Discount],
+  rush: Rush,
+) -> Bool {
   discounted = totals.subtotal.units - totals.discount.units
-  is_best_discount(totals.discount_percent, copies, tiers)
+  is_best_discount(totals.discount_percent, order_copies, tiers)
     and totals.discount.units == share_in_cents(totals.subtotal.units, totals.discount_percent)
     and totals.rush_percent == rush.percent
     and totals.rush_per_copy.units == share_in_cents(discounted, rush.percent)
