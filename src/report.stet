@@ -5,11 +5,41 @@ pub module
 import printf
 import unicode
 import ./money { Money, Percent }
+import ./orders { OrderQuote, SetQuote }
 import ./quotes { Order, Quote, Volume }
+import ./sets { CopySet, shown }
 import ./sheets { Sheet }
 
 // The volumes of one copy, and then the bill.
 pub fn summary(quoted: Quote, order: Order) -> Text {
+  totals = quoted.totals
+  rows = copy_rows(quoted) + closing_rows(totals.rush_per_order, order.copies, totals.total)
+  volume_list(quoted) + "\n" + bill(rows)
+}
+
+// Each set with its volumes and the bill for one copy, and then a table that adds up the order.
+pub fn order_summary(quoted: OrderQuote, with_sheets: Bool = false) -> Text {
+  var text = "", rows = List<List<Text>>()
+  for SetQuote { set, quote } in quoted.sets {
+    text.add(heading(set))
+    if with_sheets { text.add("{sheet_plan(quote)}\n") }
+    text.add("{volume_list(quote)}\n{bill(copy_rows(quote))}\n")
+
+    working = "{set.copies.with_commas()} x {quote.totals.per_copy}"
+    rows.push(row(shown(set.name), working, quote.totals.total))
+  }
+
+  text + bill(rows + closing_rows(quoted.rush_per_order, quoted.copies, quoted.total))
+}
+
+fn heading(set: CopySet) -> Text {
+  stock = printf.replace_control_chars("{set.paper}, {set.cover}")
+  sides = if set.one_sided { "one-sided" } else { "two-sided" }
+  color = if set.no_color { ", no color" } else { "" }
+  "{shown(set.name)}: {set.copies.with_noun("copy", "copies")}, {stock}, {sides}{color}\n"
+}
+
+fn volume_list(quoted: Quote) -> Text {
   var text = ""
   for index, volume in quoted.volumes {
     text.add(describe(index + 1, volume))
@@ -18,7 +48,7 @@ pub fn summary(quoted: Quote, order: Order) -> Text {
     }
   }
 
-  text + "\n" + bill(quoted, order)
+  text
 }
 
 // Every sheet of one copy, so that the student can see where the blanks and the color fall.
@@ -57,7 +87,7 @@ fn describe(number: Int, volume: Volume) -> Text {
     + "{volume.thickness.text().without_trailing_zeros()} mm thick\n"
 }
 
-fn bill(quoted: Quote, order: Order) -> Text {
+fn copy_rows(quoted: Quote) -> List<List<Text>> {
   var rows = List<List<Text>>()
   for charge in quoted.charges {
     if charge.quantity == 0 { continue }
@@ -79,13 +109,17 @@ fn bill(quoted: Quote, order: Order) -> Text {
   }
 
   rows.push(row("Each copy", "", totals.per_copy))
-  if totals.rush_per_order > 0 {
-    rows.push(row("Rush fee for the order", "", totals.rush_per_order))
-  }
-
-  rows.push(row("Total for {order.copies.with_noun("copy", "copies")}", "", totals.total))
-  unicode.format_table(rows, [:left, :right, :right])
+  rows
 }
+
+fn closing_rows(rush_fee: Money, copies: Int, total: Money) -> List<List<Text>> {
+  var rows = List<List<Text>>()
+  if rush_fee > 0 { rows.push(row("Rush fee for the order", "", rush_fee)) }
+  rows.push(row("Total for {copies.with_noun("copy", "copies")}", "", total))
+  rows
+}
+
+fn bill(rows: [List<Text>]) -> Text { unicode.format_table(rows, [:left, :right, :right]) }
 
 fn percent(rate: Percent) -> Text { "{rate.text().without_trailing_zeros()}%" }
 

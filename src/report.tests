@@ -1,8 +1,9 @@
 // These tests read what's printed as a student would, and check it against the quote and the
 // thesis.
+import ./orders
 import ./pages { Page }
 import ./quotes
-import ./samples { Sample }
+import ./samples { OrderSample, Sample }
 
 fn quote_for(sample: Sample) -> Quote {
   quotes.quote(sample.thesis(), sample.bindery(), sample.order())
@@ -155,4 +156,75 @@ test "a control character on the spine isn't sent to the terminal" (sample: Samp
   order = Order { ..sample.order(), spine: "Roy\u{1b}[2J" }
   text = summary(quotes.quote(sample.thesis(), sample.bindery(), order), order)
   expect text.contains("Spine: Roy\u{fffd}[2J") and not text.contains("\u{1b}")
+}
+
+fn order_quote_for(order: OrderSample) -> OrderQuote {
+  orders.quote(order.base.thesis(), order.bindery(), order.sets(), order.base.order().rush)
+}
+
+fn copies_in_words(copies: Int) -> Text {
+  if copies == 1 { "1 copy" } else { "{copies} copies" }
+}
+
+test "each set is printed in turn, as its own quote is down to the price of a copy" (
+  order: OrderSample,
+  with_sheets: Bool,
+) {
+  quoted = order_quote_for(order)
+  text = order_summary(quoted, with_sheets)
+  parts = text.split_text("\n\n")
+  var at = 0
+  for index, sample in order.samples() {
+    quote = quoted.sets[index].quote
+    own = summary(quote, sample.order())
+    [volumes, own_bill] = own.split_text("\n\n") else panic("there's one empty line")
+    title = "Set {index + 1}: {copies_in_words(sample.copies)}, bond, cloth, "
+      + (if sample.one_sided { "one-sided" } else { "two-sided" })
+      + (if sample.no_color { ", no color" } else { "" })
+
+    if with_sheets {
+      expect "{parts[at]}\n" == "{title}\n{sheet_plan(quote)}" and parts[at + 1] == volumes
+      at += 2
+    } else {
+      expect parts[at] == "{title}\n{volumes}"
+      at += 1
+    }
+
+    rows = own_bill.lines().map(line => read_row(line))
+    expect parts[at].lines().map(line => read_row(line)) == rows[..rows.size - 1]
+    at += 1
+  }
+
+  expect at == parts.size - 1
+}
+
+test "an order's closing table has each set and one flat fee, and adds up" (order: OrderSample) {
+  quoted = order_quote_for(order)
+  text = order_summary(quoted)
+  closing = text.split_text("\n\n").last() else panic("there's a table")
+
+  var expected = List<Row>()
+  for index, choice in order.choices {
+    per_copy = quoted.sets[index].quote.totals.per_copy
+    working: List<Text> = ["{choice.copies}", "x", "{per_copy}"]
+    expected.push(Row { label: "Set {index + 1}", working, cents: choice.copies * per_copy.units })
+  }
+
+  if order.base.rush is some((_, fee)) and fee > 0 {
+    expected.push(Row { label: "Rush fee for the order", cents: fee })
+  }
+
+  copies = copies_in_words(order.choices.sum(choice => choice.copies))
+  expected.push(Row { label: "Total for {copies}", cents: expected.sum(line => line.cents) })
+  expect closing.lines().map(line => read_row(line)) == expected
+}
+
+test "a set's name, paper and cover can't break a line or reach the terminal" (sample: Sample) {
+  var prices = sample.bindery()
+  prices.papers["a\nb"] = prices.paper("bond")
+  prices.covers["c\u{1b}"] = prices.cover("cloth")
+  set = CopySet { name: " My\n copy\u{1b}[2J", paper: "a\nb", cover: "c\u{1b}" }
+  text = order_summary(orders.quote(sample.thesis(), prices, [set]))
+  expect text.starts_with("My copy\u{fffd}[2J: 1 copy, a\u{fffd}b, c\u{fffd}, two-sided\n")
+  expect text.contains("\n\nMy copy\u{fffd}[2J  ") and not text.contains("\u{1b}")
 }
