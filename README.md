@@ -52,6 +52,22 @@ range, `chapter` marks just the first page. `#` starts a comment, which ends wit
 | `discounts` (optional) | Tiers, each with `min_copies` and `percent`. The best one reached applies |
 | `rush` (optional) | By name, a `percent` added to each copy, a flat `per_order` fee, or both |
 
+**An order of unlike copies** ([example](example/order.json)) is a JSON list of 1 to 20 sets of like
+copies. Give it with `--order FILE`, in place of `--paper`, `--cover`, `--copies`, `--spine`,
+`--one-sided` and `--no-color`.
+
+| Field | What it holds |
+|-|-|
+| `name` | The set's heading. It can't be blank, or look the same as another set's |
+| `paper`, `cover` | Names in the price list |
+| `copies` (optional) | How many, 1 by default |
+| `spine` (optional) | The wording to letter |
+| `one_sided`, `no_color` (optional) | `true` or `false`, and false by default |
+
+Each set is laid out and divided on its own, and printed with its bill for one copy. A closing table
+adds them up. All the copies count toward one discount, and `--rush` charges its flat fee once. If a
+set can't be quoted, nothing is, and the message names the first such set.
+
 ## The library
 `quotes.quote` does the whole job, and reads and writes nothing. You can also build its `Page`s and
 `Bindery` yourself. Add it to your project with `stet add THIS_FOLDER/src thesis/quotes`, and then:

@@ -1,25 +1,39 @@
 // The command, which reads the files and prints what the library makes of them.
 import cli
 import io
+import json
 import system
 import ./bindery
+import ./orders
 import ./pages
 import ./quotes
 import ./report
+import ./sets
 
 // Quotes the printing and binding of a thesis.
 data Options {
-  page_list: cli.File,         // the thesis's pages, marked chapter, color or foldout
-  price_list: cli.File,        // the bindery's prices and thicknesses, in JSON
-  paper: Text,                 // one of the bindery's papers
-  cover: Text,                 // one of the bindery's covers
-  copies: bindery.Copies = 1,  // how many copies to order
-  spine: Text = "",            // the wording to letter on the spine
-  one_sided: Bool,             // print each page on the front of its own sheet
-  no_color: Bool,              // print color pages in black and white
-  rush: Text?,                 // one of the bindery's rush services
-  sheets: Bool,                // list every sheet before the quote
+  page_list: cli.File,      // the thesis's pages, marked chapter, color or foldout
+  price_list: cli.File,     // the bindery's prices and thicknesses, in JSON
+  paper: Text?,             // one of the bindery's papers (required without --order)
+  cover: Text?,             // one of the bindery's covers (required without --order)
+  copies: bindery.Copies?,  // how many copies to order (1 by default)
+  spine: Text?,             // the wording to letter on the spine
+  one_sided: Bool,          // print each page on the front of its own sheet
+  no_color: Bool,           // print color pages in black and white
+  order: cli.File?,         // sets of unlike copies, in JSON, in place of the six options above
+  rush: Text?,              // one of the bindery's rush services
+  sheets: Bool,             // list every sheet before the quote
 }
+  where order is not none or paper is not none, "--paper is needed",
+    order is not none or cover is not none, "--cover is needed",
+    order is none
+      or (paper is none
+        and cover is none
+        and copies is none
+        and spine is none
+        and not one_sided
+        and not no_color),
+    "--order can't be used with --paper, --cover, --copies, --spine, --one-sided or --no-color"
 
 Options is cli.Cli {
   page_list as "PAGES"
@@ -27,6 +41,7 @@ Options is cli.Cli {
   paper as "--paper NAME"
   cover as "--cover NAME"
   spine as "--spine TEXT"
+  order as "--order FILE"
   rush as "--rush NAME"
 }
 
@@ -41,13 +56,20 @@ fn read_pages(file: cli.File) -> List<pages.Page> {
   pages.parse(text) catch e { fail Failure.bad_input("{file}: {e}") }
 }
 
+fn mistake_in(file: cli.File, e: json.Error) -> Failure {
+  // The error's own text is meant for logs, and leaves out the names of papers and covers.
+  place = if e.path.is_empty() { "" } else { "{e.path}: " }
+  :bad_input("{file}: {place}{e.reason}")
+}
+
 fn read_bindery(file: cli.File) -> bindery.Bindery {
   text = read_file(file)
-  bindery.parse(text) catch e {
-    // The error's own text is meant for logs, and leaves out the names of papers and covers.
-    place = if e.path.is_empty() { "" } else { "{e.path}: " }
-    fail Failure.bad_input("{file}: {place}{e.reason}")
-  }
+  bindery.parse(text) catch e { fail mistake_in(file, e) }
+}
+
+fn read_sets(file: cli.File) -> sets.CopySets {
+  text = read_file(file)
+  sets.parse(text) catch e { fail mistake_in(file, e) }
 }
 
 // An argument's bytes that aren't UTF-8 arrive as stand-ins, which mustn't be lettered.
@@ -56,14 +78,12 @@ fn read_spine(argument: Str) -> Text {
     else fail Failure.bad_input("--spine: it isn't UTF-8 text")
 }
 
-fn run(options: Options) {
-  thesis = read_pages(options.page_list)
-  prices = read_bindery(options.price_list)
+fn quote_like_copies(thesis: [pages.Page], prices: bindery.Bindery, options: Options) -> Text {
   order = quotes.Order {
-    paper: options.paper,
-    cover: options.cover,
-    copies: options.copies,
-    spine: read_spine(options.spine),
+    paper: options.paper else panic("it's required without --order"),
+    cover: options.cover else panic("it's required without --order"),
+    copies: options.copies else 1,
+    spine: read_spine(options.spine else ""),
     rush: options.rush,
     one_sided: options.one_sided,
     no_color: options.no_color,
@@ -72,7 +92,23 @@ fn run(options: Options) {
   quoted = quotes.quote(thesis, prices, order) catch e { fail Failure.refused("{e}") }
 
   plan = if options.sheets { "{report.sheet_plan(quoted)}\n" } else { "" }
-  output = plan + report.summary(quoted, order)
+  plan + report.summary(quoted, order)
+}
+
+fn run(options: Options) {
+  thesis = read_pages(options.page_list)
+  prices = read_bindery(options.price_list)
+  output = if options.order is some(file) {
+    ordered = read_sets(file)
+    quoted = orders.quote(thesis, prices, ordered, options.rush) catch e {
+      fail Failure.refused("{e}")
+    }
+
+    report.order_summary(quoted, options.sheets)
+  } else {
+    quote_like_copies(thesis, prices, options)
+  }
+
   io.with_stdout(print => print(output)) catch e {
     fail Failure.lost_output("the output is incomplete: {e}")
   }

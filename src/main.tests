@@ -2,7 +2,7 @@
 import shlex
 import system
 import server/scenarios { CommandResult, run_command, write_file }
-import ./samples { Cents, Sample, Stock }
+import ./samples { Cents, OrderSample, Sample, Stock }
 
 const example_thesis: [u8] = embed "../example/thesis.txt"
 const example_bindery: [u8] = embed "../example/bindery.json"
@@ -344,4 +344,162 @@ test "the spine is quoted just as it was typed, or else refused as not UTF-8" (
   }
 
   with_tool(() => { expect run_with_spine(typed) == expected })
+}
+
+const with_order = "thesis.txt bindery.json --order order.json"
+const mine = `{"name": "Mine", "paper": "cotton", "cover": "cloth"}`
+const library_and_committee = `
+  [
+    {"name": "Library", "paper": "cotton", "cover": "cloth", "spine": "Roy", "one_sided": true},
+    {"name": "Committee", "paper": "bond", "cover": "card", "copies": 2, "no_color": true}
+  ]
+  `
+
+test "--order quotes unlike sets together" with scenarios {
+  expected = """
+    Library: 1 copy, cotton, cloth, one-sided
+    Volume 1: pages 1-10, 10 sheets, 10 blank sides, 6.89 mm thick
+      Spine: Roy
+
+    Black-and-white sheets   8 x 0.30   2.40
+    Color sheets             1 x 1.10   1.10
+    Color foldouts           1 x 4.00   4.00
+    Covers                  1 x 38.00  38.00
+    Spine characters         3 x 0.35   1.05
+    Subtotal                           46.55
+    Quantity discount              5%  -2.33
+    Rush fee                      50%  22.11
+    Each copy                          66.33
+
+    Committee: 2 copies, bond, card, two-sided, no color
+    Volume 1: pages 1-10, 6 sheets, 2 blank sides, 1.75 mm thick
+
+    Black-and-white sheets    5 x 0.12   0.60
+    Black-and-white foldouts  1 x 2.50   2.50
+    Covers                    1 x 9.50   9.50
+    Subtotal                            12.60
+    Quantity discount               5%  -0.63
+    Rush fee                       50%   5.99
+    Each copy                           17.96
+
+    Library                 1 x 66.33   66.33
+    Committee               2 x 17.96   35.92
+    Rush fee for the order              15.00
+    Total for 3 copies                 117.25
+    """
+  with_tool(() => {
+    write_file("thesis.txt", short_thesis)
+    write_file("order.json", library_and_committee)
+    expect run_command("{with_order} --rush next-day") == CommandResult { stdout: "{expected}\n" }
+  })
+}
+
+test "a single set has its heading and closing table too" with scenarios {
+  expected = """
+    Mine: 1 copy, cotton, cloth, two-sided
+    Volume 1: pages 1-204, 102 sheets, 0 blank sides, 21.32 mm thick
+
+    Black-and-white sheets  102 x 0.30  30.60
+    Covers                   1 x 38.00  38.00
+    Each copy                           68.60
+
+    Mine              1 x 68.60  68.60
+    Total for 1 copy             68.60
+    """
+  with_tool(() => {
+    write_file("thesis.txt", "1-4\n5-204 chapter\n")
+    write_file("order.json", "[{mine}]")
+    expect run_command(with_order) == CommandResult { stdout: "{expected}\n" }
+  })
+}
+
+test "a set that can't be quoted is named, and nothing is printed" with scenarios {
+  archive = `{"name": " Archive\n", "paper": "cotton", "cover": "cloth", "one_sided": true}`
+  with_tool(() => {
+    write_file("thesis.txt", "1-4\n5-204 chapter\n")
+    write_file("order.json", "[{mine}, {archive}]")
+    expect run_command(with_order) == failure(
+      1,
+      "Archive: pages 5-204 have no chapter break, and would make a volume 37.000 mm thick, but the binder's maximum is 30.000 mm",
+    )
+
+    write_file("order.json", "[{mine.replace("cotton", "silk")}, {archive}]")
+    expect run_command(with_order)
+      == failure(1, `Mine: the bindery has no paper named "silk" (it offers bond, cotton)`)
+  })
+}
+
+test "a refusal of the whole order names no set" with scenarios {
+  with_tool(() => {
+    write_file("order.json", library_and_committee.replace("2", "{Int.max_value()}"))
+    expect run_command(with_order) == failure(1, "the price is too large to work out")
+    expect run_command("{with_order} --rush now")
+      == failure(1, `the bindery has no rush service named "now" (it offers 3-day, next-day)`)
+    write_file("thesis.txt", "")
+    expect run_command(with_order) == failure(1, "the page list has no pages")
+  })
+}
+
+test "a mistake in the order exits with 2" with scenarios {
+  (order, reason): (Text, Text) = each(
+    ("[]", "an order must have 1 to 20 sets"),
+    ("[{mine}, {mine.replace("Mine", " Mine ")}]", "two sets have the same name"),
+    ("[{mine.replace("Mine", " ")}]", "[0].name: can't be blank"),
+    (
+      library_and_committee.replace(`"copies": 2`, `"sides": 1`),
+      "[1].sides: line 3: the name at column 59 isn't allowed here",
+    ),
+    (library_and_committee.replace("2", "0"), "[1].copies: must be at least 1"),
+  )
+  with_tool(() => {
+    write_file("order.json", order)
+    expect run_command(with_order) == failure(2, "order.json: {reason}")
+  })
+}
+
+test "an order that's missing, or isn't UTF-8, exits with 2" with scenarios {
+  with_tool(() => {
+    expect run_command(with_order) == failure(2, "order.json: no such file or folder")
+    write_file("order.json", "[{mine}]".bytes.replace("Mine", [0x5a, 0x6f, 0xeb]))
+    expect run_command(with_order) == failure(2, "order.json: it isn't UTF-8 text")
+  })
+}
+
+test "--order is refused with any option that a set has, even at its default" with scenarios {
+  option =
+    each("--paper bond", "--cover card", "--copies 1", "--spine=", "--one-sided", "--no-color")
+  with_tool(() => {
+    write_file("order.json", library_and_committee)
+    expect run_command("{with_order} --rush next-day {option}") == failure(
+      2,
+      "--order can't be used with --paper, --cover, --copies, --spine, --one-sided or --no-color (see --help)",
+    )
+  })
+}
+
+test "paper and cover are required without --order" with scenarios {
+  (given, missing) = each(("", "--paper"), ("--cover card", "--paper"), ("--paper bond", "--cover"))
+  with_tool(() => {
+    expect run_command("thesis.txt bindery.json {given}")
+      == failure(2, "{missing} is needed (see --help)")
+  })
+}
+
+test "the command prints the library's quote for any order" (order: OrderSample) with scenarios {
+  ordered = order.sets()
+  entries = ordered.map(set => {
+    "\{\"name\": \"{set.name}\", \"paper\": \"bond\", \"cover\": \"cloth\", "
+      + "\"copies\": {set.copies}, \"spine\": {json.quote(set.spine)}, "
+      + "\"one_sided\": {set.one_sided}, \"no_color\": {set.no_color}}"
+  })
+
+  quoted = orders.quote(order.base.thesis(), order.bindery(), ordered, order.base.order().rush)
+  rush = if order.base.rush is none { "" } else { "--rush fast" }
+  with_tool(() => {
+    write_file("thesis.txt", page_list_of(order.base, "\n"))
+    write_file("bindery.json", price_list_of(order.thickest()))
+    write_file("order.json", "[{entries.join(", ")}]")
+    expect run_command("{with_order} --sheets {rush}")
+      == CommandResult { stdout: report.order_summary(quoted, with_sheets: true) }
+  })
 }
