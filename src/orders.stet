@@ -3,11 +3,12 @@
 pub module
 
 import ./bindery { Bindery, Copies, NotOffered, Rush }
-import ./money { Percent, Price, TooLarge }
+import ./charges { has_no_color_charge }
+import ./money { Price, TooLarge }
 import ./pages { Page }
-import ./quotes { NoPages, Order, Quote }
+import ./quotes { NoPages, Order, Quote, rush_for }
 import ./sets { CopySet, CopySets, shown }
-import ./totals
+import ./totals { adds_up }
 import ./volumes { ChapterTooThick }
 
 // The quote's total is this set's line in the order, and so has no flat rush fee.
@@ -32,6 +33,41 @@ pub SetRefused is Shown {
 // `rush` names one of the bindery's rush services, and covers the whole order.
 pub fn quote(thesis: [Page], bindery: Bindery, sets: CopySets, rush: Text? = none) -> OrderQuote
     fails NoPages | NotOffered | SetRefused | TooLarge {
+  // Every set is quoted, in order, with the volumes and charges of one such copy ordered alone. So
+  // all that `quotes.quote` claims of those holds here too.
+  claim if succeeds { result.sets.size == sets.size }
+  claim if succeeds {
+    every i, line in result.sets {
+      line.set == sets[i]
+        and quotes.quote(thesis, bindery, order_for(sets[i], 1, none)) returns one
+        and is_same_copy(line.quote, one)
+    }
+  }
+
+  // Each set gets the discount that all the copies earn, and the rush's percentage but not its fee.
+  claim if succeeds { result.copies == sets.sum(set => set.copies) }
+  claim if succeeds {
+    rush_for(bindery, rush) is some(ordered)
+      and result.rush_per_order == ordered.per_order
+      and every line in result.sets {
+        adds_up(line.quote.totals, line.set.copies, result.copies, bindery.discounts, Rush {
+          percent: ordered.percent,
+        })
+      }
+  }
+
+  // The total is the sets' lines and one flat fee.
+  claim if succeeds {
+    result.total.units == cents_in(result.sets) + result.rush_per_order.units
+  }
+
+  // A copy without color never pays a color rate.
+  claim if succeeds {
+    every line in result.sets {
+      if line.set.no_color { has_no_color_charge(line.quote.charges) }
+    }
+  }
+
   if thesis.is_empty() { fail NoPages {} }
   service = if rush is some(name) { bindery.rush_service(name) } else { Rush {} }
 
@@ -86,3 +122,82 @@ fn count_copies(sets: CopySets) -> Copies {
   for set in sets { count = count.checked_add(set.copies) else fail TooLarge {} }
   count
 }
+
+// A set has the sheets, volumes and subtotal that it would have alone, and costs no more.
+pub proof fn set_is_as_it_would_be_alone(
+  thesis: [Page],
+  bindery: Bindery,
+  sets: CopySets,
+  rush: Text?,
+  at: Int,
+) {
+  require 0 <= at < sets.size
+  claim if quote(thesis, bindery, sets, rush) returns together
+      and quotes.quote(thesis, bindery, order_for(sets[at], sets[at].copies, rush)) returns apart {
+    is_same_copy(together.sets[at].quote, apart)
+      and together.sets[at].quote.totals.total.units + together.rush_per_order.units
+        <= apart.totals.total.units
+  }
+
+  if quote(thesis, bindery, sets, rush) returns together
+      and quotes.quote(thesis, bindery, order_for(sets[at], sets[at].copies, rush)) returns apart {
+    prove sets[at].copies <= together.copies by { sum_without(sets, at, set => set.copies) }
+    amounts = together.sets[at].quote.totals
+    prove amounts.subtotal == apart.totals.subtotal
+    prove amounts.discount_percent >= apart.totals.discount_percent
+    prove amounts.discount >= apart.totals.discount
+    prove amounts.per_copy <= apart.totals.per_copy
+  }
+}
+
+pub proof fn together_is_no_dearer_than_apart(
+  thesis: [Page],
+  bindery: Bindery,
+  sets: CopySets,
+  rush: Text?,
+  apart: [Quote],
+) {
+  require apart.size == sets.size
+
+  spec are_quoted_apart = every i, set in sets {
+    quotes.quote(thesis, bindery, order_for(set, set.copies, rush)) returns own and own == apart[i]
+  }
+
+  claim if are_quoted_apart and quote(thesis, bindery, sets, rush) returns together {
+    together.total.units <= apart.sum(own => own.totals.total.units)
+  }
+
+  if are_quoted_apart and quote(thesis, bindery, sets, rush) returns together {
+    fee = together.rush_per_order.units
+    prove every i in 0..sets.size {
+      together.sets[i].quote.totals.total.units + fee <= apart[i].totals.total.units
+    } by {
+      set_is_as_it_would_be_alone(thesis, bindery, sets, rush, i)
+    }
+
+    one_fee_is_no_more(together.sets, apart, fee)
+  }
+}
+
+proof fn one_fee_is_no_more(lines: [SetQuote], apart: [Quote], fee: Int) {
+  require lines.size == apart.size, lines.size >= 1, fee >= 0
+  require every i, line in lines {
+    line.quote.totals.total.units + fee <= apart[i].totals.total.units
+  }
+
+  decreases lines.size
+  claim cents_in(lines) + fee <= apart.sum(own => own.totals.total.units)
+
+  if lines.size > 1 { one_fee_is_no_more(lines[1..], apart[1..], fee) }
+}
+
+spec fn order_for(set: CopySet, copies: Copies, rush: Text?) -> Order {
+  CopySet { paper, cover, spine, one_sided, no_color, .. } = set
+  Order { paper, cover, copies, spine, rush, one_sided, no_color }
+}
+
+spec fn is_same_copy(a: Quote, b: Quote) -> Bool {
+  a.volumes == b.volumes and a.charges == b.charges and a.totals.subtotal == b.totals.subtotal
+}
+
+spec fn cents_in(lines: [SetQuote]) -> Int { lines.sum(line => line.quote.totals.total.units) }

@@ -211,8 +211,8 @@ spec fn priced_paper_for(bindery: Bindery, order: Order) -> Paper? {
   }
 }
 
-spec fn rush_for(bindery: Bindery, order: Order) -> Rush? {
-  name = order.rush else return Rush { percent: 0, per_order: 0 }
+pub spec fn rush_for(bindery: Bindery, rush: Text?) -> Rush? {
+  name = rush else return Rush { percent: 0, per_order: 0 }
   bindery.rush.get(name)
 }
 
@@ -220,7 +220,7 @@ spec fn rush_for(bindery: Bindery, order: Order) -> Rush? {
 spec fn can_make(book: [Sheet], bindery: Bindery, order: Order) -> Bool {
   sizes = sizes_for(bindery, order) else return false
   book.size > 0
-    and rush_for(bindery, order) is not none
+    and rush_for(bindery, order.rush) is not none
     and not has_no_division(book, sizes, sizes.max.units)
 }
 
@@ -240,7 +240,7 @@ spec fn is_not_offered(refusal: NotOffered, bindery: Bindery, order: Order) -> B
 
 spec fn is_too_dear(bound: [Volume], bindery: Bindery, order: Order) -> Bool {
   subtotal = cents_for(bound, bindery, order) else return false
-  rush = rush_for(bindery, order) else return false
+  rush = rush_for(bindery, order.rush) else return false
   not fits(undiscounted_cents(subtotal, order.copies, rush))
 }
 
@@ -261,7 +261,7 @@ spec fn is_bindable(volume: Volume, bindery: Bindery, order: Order) -> Bool {
 }
 
 spec fn applies_discount_and_rush(amounts: Totals, bindery: Bindery, order: Order) -> Bool {
-  rush_for(bindery, order) is some(rush)
+  rush_for(bindery, order.rush) is some(rush)
     and adds_up(amounts, order.copies, order.copies, bindery.discounts, rush)
 }
 
