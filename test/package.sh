@@ -50,3 +50,30 @@ fn main() {
 }
 END
 expect_printed '2 0.24 9.74 true'
+
+# A caller can read sets or build them, quote them together, and tell which one was refused.
+cat > src/main.stet <<'END'
+import thesis/quotes/bindery
+import thesis/quotes/orders { SetRefused }
+import thesis/quotes/pages
+import thesis/quotes/report
+import thesis/quotes/sets { CopySet, CopySets, Name }
+
+const price_list: [u8] = embed "bindery.json"
+
+fn main() {
+  thesis = pages.parse("1-4 color\n5-204 chapter")
+  prices = bindery.parse(price_list.utf8_lossy())
+  listed = sets.parse(`[{"name": "Mine", "paper": "cotton", "cover": "cloth", "no_color": true}]`)
+  quoted = orders.quote(thesis, prices, listed, "next-day")
+  is_printed = report.order_summary(quoted).contains("{quoted.total}")
+  Console.print("{quoted.total} {is_printed}")
+
+  name = Name.of("Archive") else panic("it isn't blank")
+  archive = CopySet { name, paper: "cotton", cover: "cloth", one_sided: true }
+  built = CopySets.of([listed[0], archive]) else panic("the names differ")
+  _ = orders.quote(thesis, prices, built) catch SetRefused(refusal) { Console.print(refusal.name) }
+}
+END
+expect_printed '117.90 true
+Archive'

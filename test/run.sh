@@ -57,6 +57,19 @@ expect_exit 0 quote --sheets
 expect_text out '500000  999999  1000000  chapter'
 expect_text out 'Volume 1: pages 1-1000000, 500,000 sheets'
 
+# The most sets, each of the longest page list. Half are one-sided, and take two volumes.
+awk 'BEGIN {
+  for (set = 1; set <= 20; set++) {
+    printf "%s{\"name\": \"Set %d\", \"paper\": \"bond\", \"cover\": \"cloth\", \"one_sided\": %s}\n",
+      (set == 1 ? "[" : ","), set, (set % 2 ? "true" : "false")
+  }
+  print "]"
+}' > order.json
+expect_exit 0 "$PROGRAM" pages.txt bindery.json --order order.json
+expect_text out 'Volume 2: pages 500001-1000000, 500,000 sheets, 500,000 blank sides'
+expect_text out 'Total for 20 copies'
+expect_text out '1,501,200.00'
+
 # A reader that stops early isn't a fault to report, but the exit code isn't 0 either.
 { quote --sheets 2> err || echo $? > code; } | head -n 1 > out
 expect_text code 141
