@@ -91,6 +91,13 @@ It fails with `NoPages`, `NotOffered` for a name that the bindery doesn't list, 
 or `TooLarge` for a price that overflows. For a layout with no prices, call `sheets.impose` and
 `volumes.divide`. To print a quote, pass it to `report.summary` with the order that it was made for.
 
+An `Order` may also say `one_sided` or `no_color`. For unlike copies, call
+`orders.quote(thesis, prices, copy_sets, rush)`, and print its answer with `report.order_summary`.
+Read the sets with `sets.parse`, or build each `CopySet` yourself. Built sets have the file's rules, and
+breaking one is a panic, so test a user's with `Name.of` and `CopySets.of`. The call fails with
+`SetRefused`, which has the set's name and the reason, or else with `NoPages`, `NotOffered` for the
+rush, or `TooLarge`.
+
 ## What's proved, and what's tested
 **Proved of reading a page list:**
 - Every page that a line lists is returned, with that line's marks, and no other page is. They're
@@ -99,22 +106,28 @@ or `TooLarge` for a price that overflows. For a layout with no prices, call `she
   other list is refused. Reading always ends, and never panics.
 
 **Proved of every quote that the library returns:**
-- Every page that it was given appears once, in order.
+- Every page that it was given appears once, in order, and without its color if none was ordered.
 - Chapters open on the right, and a foldout is alone on its sheet. A side is blank only for one of
-  those reasons, or because it ends the book.
+  those reasons, or because it ends the book, except that a one-sided copy has every back blank.
 - Volumes break only where a chapter starts, and none is thicker, with its cover, than the maximum.
 - No other division that the binder could take has fewer volumes, and none with as many has a thinner
   thickest volume.
 - The bill has a line for each of the four kinds of sheet, for covers and for lettering. Each has the
   number of those in a copy, the price list's price for one, and their product. A sheet's rate is the
-  color one just when one of its sides has color, and a thesis with no color has no color charge.
+  color one just when one of its sides has color, and a thesis or a copy with no color has no color
+  charge. A paper's one-sided prices are used in a one-sided copy, and only there.
 - The characters that are charged for are those counted on each volume's own spine. The spines are
   bare if the wording has no characters, and otherwise each of several ends in its volume's number.
   Counting a text's characters is only tested, and so is the rest of the spine's wording.
 - The total follows from those charges, the best discount reached and the rush that was ordered.
   The discount is never more than the price, and ordering more copies never makes a copy dearer.
 
-**Proved of refusals:**
+**Proved of every order of sets that the library quotes:**
+- Each set is quoted, in order, with the sheets, volumes, charges and subtotal that it would have alone.
+- Each gets the best discount that all the copies reach together, and the rush's percentage. The total
+  is the sets' lines plus one flat fee, and is never more than the sets would cost apart.
+
+**Proved of a single quote's refusals:**
 - An order is quoted if the thesis has a page, the bindery offers its paper, cover and any rush, and
   some division between chapters is thin enough. Any other order is refused. The one exception is
   `TooLarge`, which is possible only if the order would cost over 92 quadrillion with no discount.
@@ -126,8 +139,10 @@ or `TooLarge` for a price that overflows. For a layout with no prices, call `she
   characters. That code is only tested for panics, and its sums are checked for overflow at run time.
   The proofs don't cover running out of memory.
 
-**Only tested,** since the proofs stop at `pages.parse` and `quotes.quote`:
-- Reading the price list, and the command's options. On generated files and options, the command has
+**Only tested,** since the proofs stop at `pages.parse`, `quotes.quote` and `orders.quote`:
+- When an order of sets is refused, and which set is blamed.
+- That quoting an order of sets ends without a panic, and that leaving out color moves no page.
+- Reading the price list, the order and the command's options. On generated ones, the command has
   to print the library's quote. The ranges of prices and thicknesses are checked at run time.
 - The printed report and the `--sheets` plan. On generated orders, they're read back and compared with
   the quote, and the printed bill has to add up by itself.
