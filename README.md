@@ -127,6 +127,10 @@ rush, or `TooLarge`.
 - Each gets the best discount that all the copies reach together, and the rush's percentage. The total
   is the sets' lines plus one flat fee, and is never more than the sets would cost apart.
 
+**Proved of refusing an order of sets:**
+- `NoPages` means just that. Otherwise `NotOffered` comes just when the rush isn't offered.
+- A set that's blamed is the first that can't be made, and the reason given is true of it.
+
 **Proved of a single quote's refusals:**
 - An order is quoted if the thesis has a page, the bindery offers its paper, cover and any rush, and
   some division between chapters is thin enough. Any other order is refused. The one exception is
@@ -140,7 +144,7 @@ rush, or `TooLarge`.
   The proofs don't cover running out of memory.
 
 **Only tested,** since the proofs stop at `pages.parse`, `quotes.quote` and `orders.quote`:
-- When an order of sets is refused, and which set is blamed.
+- When an order of sets is too large to add up.
 - That quoting an order of sets ends without a panic, and that leaving out color moves no page.
 - Reading the price list, the order and the command's options. On generated ones, the command has
   to print the library's quote. The ranges of prices and thicknesses are checked at run time.

@@ -2,14 +2,15 @@
 
 pub module
 
-import ./bindery { Bindery, Copies, NotOffered, Rush }
+import ./bindery { Bindery, Copies, Discount, NotOffered, Rush }
 import ./charges { has_no_color_charge }
 import ./money { Price, TooLarge }
 import ./pages { Page }
-import ./quotes { NoPages, Order, Quote, rush_for }
+import ./quotes { NoPages, Order, Quote, can_make, is_not_offered, lay_out, rush_for, sizes_for }
 import ./sets { CopySet, CopySets, shown }
+import ./sheets { Sheet }
 import ./totals { adds_up }
-import ./volumes { ChapterTooThick }
+import ./volumes { ChapterTooThick, names_thick_chapter }
 
 // The quote's total is this set's line in the order, and so has no flat rush fee.
 pub data SetQuote { set: CopySet, quote: Quote }
@@ -33,6 +34,26 @@ pub SetRefused is Shown {
 // `rush` names one of the bindery's rush services, and covers the whole order.
 pub fn quote(thesis: [Page], bindery: Bindery, sets: CopySets, rush: Text? = none) -> OrderQuote
     fails NoPages | NotOffered | SetRefused | TooLarge {
+  // An empty thesis, or a rush that isn't offered, is refused without blaming a set.
+  claim (fails NoPages {}) == thesis.is_empty()
+  claim (fails NotOffered(_)) == (not thesis.is_empty() and rush_for(bindery, rush) is none)
+
+  // The set that's blamed is the first that can't be made, and the reason is true of it.
+  claim if fails SetRefused(refusal) {
+    any at in 0..sets.size {
+      refusal.name == sets[at].name
+        and is_true_of(
+          refusal.reason,
+          lay_out(thesis, order_for(sets[at], 1, none)),
+          bindery,
+          sets[at],
+        )
+        and every i in 0..at {
+          can_make_set(lay_out(thesis, order_for(sets[i], 1, none)), bindery, sets[i])
+        }
+    }
+  }
+
   // Every set is quoted, in order, with the volumes and charges of one such copy ordered alone. So
   // all that `quotes.quote` claims of those holds here too.
   claim if succeeds { result.sets.size == sets.size }
@@ -72,24 +93,49 @@ pub fn quote(thesis: [Page], bindery: Bindery, sets: CopySets, rush: Text? = non
   service = if rush is some(name) { bindery.rush_service(name) } else { Rush {} }
 
   var quoted = List<SetQuote>()
-  for set in sets {
+  for at, set in sets {
+    invariant every i in 0..at {
+      can_make_set(lay_out(thesis, order_for(sets[i], 1, none)), bindery, sets[i])
+    }
+
     quoted.push(SetQuote { set, quote: quote_one_copy(thesis, bindery, set) })
   }
 
-  copies = count_copies(sets)
-  var total = service.per_order
-  for edit line in quoted {
-    line.quote.totals = totals.work_out_part(
-      line.quote.totals.subtotal,
-      line.set.copies,
-      copies,
-      bindery.discounts,
-      Rush { percent: service.percent },
-    )
+  add_up(quoted, count_copies(sets), bindery.discounts, service)
+}
+
+// Prices each set at the discount that the order's `copies` earn, and adds the flat fee once.
+fn add_up(take lines: List<SetQuote>, copies: Copies, tiers: [Discount], rush: Rush) -> OrderQuote {
+  claim if succeeds {
+    result.sets.size == (old lines).size and every i, line in result.sets {
+      line.set == (old lines)[i].set and is_same_copy(line.quote, (old lines)[i].quote)
+    }
+  }
+
+  claim if succeeds {
+    result.copies == copies and result.rush_per_order == rush.per_order
+  }
+
+  claim if succeeds {
+    result.total.units == cents_in(result.sets) + rush.per_order.units
+  }
+
+  claim if succeeds {
+    every line in result.sets {
+      adds_up(line.quote.totals, line.set.copies, copies, tiers, Rush { percent: rush.percent })
+    }
+  }
+
+  per_copy_rush = Rush { percent: rush.percent }
+  var total = rush.per_order
+  for edit line in lines {
+    subtotal = line.quote.totals.subtotal
+    line.quote.totals =
+      totals.work_out_part(subtotal, line.set.copies, copies, tiers, per_copy_rush)
     total = money.add(total, line.quote.totals.total)
   }
 
-  OrderQuote { sets: quoted, copies, rush_per_order: service.per_order, total }
+  OrderQuote { sets: lines, copies, rush_per_order: rush.per_order, total }
 }
 
 // What would be ordered if the set were ordered by itself.
@@ -107,6 +153,15 @@ pub fn alone(set: CopySet, rush: Text? = none) -> Order {
 
 // Just one copy is quoted, since the whole set could be too dear without the order's discount.
 fn quote_one_copy(thesis: [Page], bindery: Bindery, set: CopySet) -> Quote {
+  claim if succeeds {
+    can_make_set(lay_out(thesis, order_for(set, 1, none)), bindery, set)
+  }
+
+  claim if fails SetRefused(refusal) {
+    refusal.name == set.name
+      and is_true_of(refusal.reason, lay_out(thesis, order_for(set, 1, none)), bindery, set)
+  }
+
   quotes.quote(thesis, bindery, Order { ..alone(set), copies: 1 }) catch e {
     match e {
       NotOffered(refusal) => fail SetRefused { name: set.name, reason: :not_offered(refusal) }
@@ -118,8 +173,15 @@ fn quote_one_copy(thesis: [Page], bindery: Bindery, set: CopySet) -> Quote {
 }
 
 fn count_copies(sets: CopySets) -> Copies {
+  claim if succeeds { result == sets.sum(set => set.copies) }
+
   var count = 0
-  for set in sets { count = count.checked_add(set.copies) else fail TooLarge {} }
+  for at, set in sets {
+    invariant count == sets[..at].sum(earlier => earlier.copies)
+
+    count = count.checked_add(set.copies) else fail TooLarge {}
+  }
+
   count
 }
 
@@ -194,6 +256,19 @@ proof fn one_fee_is_no_more(lines: [SetQuote], apart: [Quote], fee: Int) {
 spec fn order_for(set: CopySet, copies: Copies, rush: Text?) -> Order {
   CopySet { paper, cover, spine, one_sided, no_color, .. } = set
   Order { paper, cover, copies, spine, rush, one_sided, no_color }
+}
+
+spec fn can_make_set(book: [Sheet], bindery: Bindery, set: CopySet) -> Bool {
+  can_make(book, bindery, order_for(set, 1, none))
+}
+
+spec fn is_true_of(reason: Reason, book: [Sheet], bindery: Bindery, set: CopySet) -> Bool {
+  order = order_for(set, 1, none)
+  not can_make(book, bindery, order) and match reason {
+    :not_offered(refusal) => is_not_offered(refusal, bindery, order)
+    :too_thick(refusal) =>
+      sizes_for(bindery, order) is some(sizes) and names_thick_chapter(refusal, book, sizes)
+  }
 }
 
 spec fn is_same_copy(a: Quote, b: Quote) -> Bool {

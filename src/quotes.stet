@@ -138,7 +138,8 @@ pub fn quote(thesis: [Page], bindery: Bindery, order: Order) -> Quote
   }
 }
 
-fn lay_out(thesis: [Page], order: Order) -> List<Sheet> {
+// Returns the sheets of one copy, before they're divided into volumes.
+pub fn lay_out(thesis: [Page], order: Order) -> List<Sheet> {
   if not order.no_color { return sheets.impose(thesis, order.one_sided) }
   sheets.impose(thesis.map(page => Page { ..page, is_color: false }), order.one_sided)
 }
@@ -192,7 +193,7 @@ spec fn as_printed(thesis: [Page], order: Order) -> [Page] {
 spec fn blocks_of(quoted: Quote) -> [Block] { quoted.volumes.map(volume => volume.contents) }
 spec fn sheets_of(quoted: Quote) -> [Sheet] { sheets_in(blocks_of(quoted)) }
 
-spec fn sizes_for(bindery: Bindery, order: Order) -> Thicknesses? {
+pub spec fn sizes_for(bindery: Bindery, order: Order) -> Thicknesses? {
   Thicknesses {
     sheet: (try bindery.papers.get(order.paper)).thickness_mm,
     foldout: bindery.foldout.thickness_mm,
@@ -217,7 +218,7 @@ pub spec fn rush_for(bindery: Bindery, rush: Text?) -> Rush? {
 }
 
 // There's something to bind, the bindery offers what's ordered, and some division is thin enough.
-spec fn can_make(book: [Sheet], bindery: Bindery, order: Order) -> Bool {
+pub spec fn can_make(book: [Sheet], bindery: Bindery, order: Order) -> Bool {
   sizes = sizes_for(bindery, order) else return false
   book.size > 0
     and rush_for(bindery, order.rush) is not none
@@ -225,7 +226,7 @@ spec fn can_make(book: [Sheet], bindery: Bindery, order: Order) -> Bool {
 }
 
 // It names something that was ordered, and lists the bindery's choices of that kind, which lack it.
-spec fn is_not_offered(refusal: NotOffered, bindery: Bindery, order: Order) -> Bool {
+pub spec fn is_not_offered(refusal: NotOffered, bindery: Bindery, order: Order) -> Bool {
   NotOffered { kind, name, offered } = refusal
   match kind {
     "paper" =>
