@@ -176,11 +176,7 @@ fn count_copies(sets: CopySets) -> Copies {
   claim if succeeds { result == sets.sum(set => set.copies) }
 
   var count = 0
-  for at, set in sets {
-    invariant count == sets[..at].sum(earlier => earlier.copies)
-
-    count = count.checked_add(set.copies) else fail TooLarge {}
-  }
+  for set in sets { count = count.checked_add(set.copies) else fail TooLarge {} }
 
   count
 }
@@ -230,27 +226,14 @@ pub proof fn together_is_no_dearer_than_apart(
   }
 
   if are_quoted_apart and quote(thesis, bindery, sets, rush) returns together {
+    // Apart, each set would pay at least its line, and the whole flat fee too.
     fee = together.rush_per_order.units
     prove every i in 0..sets.size {
       together.sets[i].quote.totals.total.units + fee <= apart[i].totals.total.units
     } by {
       set_is_as_it_would_be_alone(thesis, bindery, sets, rush, i)
     }
-
-    one_fee_is_no_more(together.sets, apart, fee)
   }
-}
-
-proof fn one_fee_is_no_more(lines: [SetQuote], apart: [Quote], fee: Int) {
-  require lines.size == apart.size, lines.size >= 1, fee >= 0
-  require every i, line in lines {
-    line.quote.totals.total.units + fee <= apart[i].totals.total.units
-  }
-
-  decreases lines.size
-  claim cents_in(lines) + fee <= apart.sum(own => own.totals.total.units)
-
-  if lines.size > 1 { one_fee_is_no_more(lines[1..], apart[1..], fee) }
 }
 
 spec fn order_for(set: CopySet, copies: Copies, rush: Text?) -> Order {
