@@ -32,6 +32,16 @@ fn discount_for(copies: Copies, tiers: [Discount]) -> DiscountPercent {
 
 pub fn work_out(subtotal: Price, copies: Copies, tiers: [Discount], rush: Rush) -> Totals
     fails money.TooLarge {
+  claim if fits(undiscounted_cents(subtotal.units, copies, rush)) { succeeds }
+  claim if succeeds {
+    result.subtotal == subtotal and adds_up(result, copies, copies, tiers, rush)
+  }
+
+  claim if succeeds { result.discount <= subtotal }
+  claim if succeeds and rush.percent == 0 and rush.per_order == 0 {
+    result.total.units <= subtotal.units * copies
+  }
+
   work_out_part(subtotal, copies, copies, tiers, rush)
 }
 
