@@ -6,7 +6,7 @@ None.
 ## Rules that must always hold
 1. Every page of my thesis is in each copy exactly once, in order.
 2. Each chapter opens on the right, a foldout has a sheet to itself, and I pay for no other blanks,
-   except that a one-sided copy has every back blank.
+   except that a one-sided copy has every back blank, and a title sheet's back is blank.
 3. I pay the color rate only for a sheet that has color on one of its sides.
 4. No volume that I'm quoted is thicker than the binder can bind.
 5. My thesis is divided only between chapters, and into no more volumes than it needs.
@@ -16,6 +16,9 @@ None.
 8. A set has the same sheets, volumes and subtotal as it would alone, and every rule for a copy holds
    for it.
 9. A copy without color never pays a color rate.
+10. When I order title sheets, each volume after the first has exactly one, at its front. No other
+    volume ever has one.
+11. I pay for each title sheet once per copy, and never at a color rate.
 
 ## Other rules that a user would notice
 - A line of the page list, and so a comment, ends at any of Unicode's line breaks: LF, CR LF, a bare CR,
@@ -31,7 +34,11 @@ None.
 - If one chapter alone is too thick, the quote is refused, and names that chapter's pages.
 - Pages before the first chapter stay together. They may be a volume of their own, even where a later
   break would also fit.
-- A later volume gets no extra title page.
+- A title sheet is a sheet of the copy's paper, and is billed as one of its black-and-white sheets. It
+  counts in its volume's sheets, blank sides and thickness, but not in its range of pages. So ordering
+  title sheets can move a break, or take another volume.
+- A chapter that fits neither in the first volume nor behind a title sheet is refused as too thick. The
+  thickness that's reported includes the title sheet, unless those pages open the thesis.
 - A spine is left bare if no wording is given. Otherwise each of several volumes gets "Vol. N" after
   the wording, and that's charged for too.
 - A spine has no limit on its lettering.
