@@ -147,7 +147,7 @@ pub fn lay_out(thesis: [Page], order: Order) -> List<Sheet> {
 fn bind(blocks: [Block], sizes: Thicknesses, wording: Str) -> List<Volume> {
   claim result.map(volume => volume.contents) == blocks
   claim every volume in result {
-    volume.thickness.units == microns(volume.contents.sheets, sizes)
+    volume.thickness.units == microns(volume.contents.sheets, sizes, false)
   }
 
   claim every i, volume in result {

@@ -11,13 +11,20 @@ pub type Millimeters = Decimal(3)
 // Ten meters is beyond any binder, and keeps a sum of thicknesses from overflowing.
 pub type Thickness = Millimeters where 0 <= it <= 10_000
 
-// `foldout` is a foldout's thickness once it's folded, and `cover` is that of both boards.
-pub data Thicknesses { sheet: Thickness, foldout: Thickness, cover: Thickness, max: Thickness }
+// `foldout` is a foldout's thickness once it's folded, and `cover` is that of both boards. `title`
+// is that of the title sheet in each volume after the first, or 0 if they have none.
+pub data Thicknesses {
+  sheet: Thickness,
+  foldout: Thickness,
+  cover: Thickness,
+  max: Thickness,
+  title: Thickness = 0,
+}
 
 // Sheets that follow one another: a chapter, or the contents of a volume.
 pub data Block { sheets: List<Sheet> }
 
-// `thickness` is what a volume of just this chapter would measure.
+// `thickness` is what a volume of just this chapter would measure, with any title sheet.
 pub data ChapterTooThick { first_page: Int, last_page: Int, thickness: Millimeters, max: Thickness }
 
 pub ChapterTooThick is Shown {
@@ -44,11 +51,12 @@ fn Block.paper_thickness(self, sizes: Thicknesses) -> Millimeters {
   @sheets.sum(sheet => if sheet.is_foldout() { sizes.foldout } else { sizes.sheet })
 }
 
-// The thickness of these sheets in their cover.
-pub fn Block.bound_thickness(self, sizes: Thicknesses) -> Millimeters {
-  claim result.units == microns(@sheets, sizes)
+// The thickness of these sheets in their cover, and behind any title sheet if it's a later volume.
+pub fn Block.bound_thickness(self, sizes: Thicknesses, is_later: Bool = false) -> Millimeters {
+  claim result.units == microns(@sheets, sizes, is_later)
 
-  sizes.cover + @paper_thickness(sizes)
+  title: Millimeters = if is_later { sizes.title } else { 0 }
+  sizes.cover + title + @paper_thickness(sizes)
 }
 
 // Returns the fewest volumes that hold the sheets, divided only between chapters. Of such
@@ -60,17 +68,16 @@ pub fn divide(sheets: [Sheet], sizes: Thicknesses) -> List<Block> fails ChapterT
 
   // A book is refused only if there's no way to bind it, which is when one chapter is too thick.
   claim if fails { has_no_division(sheets, sizes, sizes.max.units) }
-  claim fails
-    == any chapter in split_at_chapters(sheets) { microns(chapter.sheets, sizes) > sizes.max.units }
+  claim fails == has_thick_chapter(split_at_chapters(sheets), sizes, sizes.max.units)
   claim if fails ChapterTooThick(refusal) { names_thick_chapter(refusal, sheets, sizes) }
 
   chapters = split_at_chapters(sheets)
-  if chapters.first_where(chapter => chapter.bound_thickness(sizes) > sizes.max) is some(chapter) {
+  if find_thick_chapter(chapters, sizes, sizes.max) is some(at) {
     proof thick_chapter_rules_out_division(chapters, sizes, sizes.max.units)
     fail ChapterTooThick {
-      first_page: chapter.first_page(),
-      last_page: chapter.last_page(),
-      thickness: chapter.bound_thickness(sizes),
+      first_page: chapters[at].first_page(),
+      last_page: chapters[at].last_page(),
+      thickness: chapters[at].bound_thickness(sizes, is_later: at > 0),
       max: sizes.max,
     }
   }
@@ -99,11 +106,31 @@ pub fn divide(sheets: [Sheet], sizes: Thicknesses) -> List<Block> fails ChapterT
   best
 }
 
+// Returns the position of the first chapter that no volume within `limit` can hold.
+fn find_thick_chapter(chapters: [Block], sizes: Thicknesses, limit: Thickness) -> Int? {
+  claim if result is some(at) {
+    is_too_thick(chapters, at, sizes, limit.units)
+  } else {
+    not has_thick_chapter(chapters, sizes, limit.units)
+  }
+
+  // A chapter is bound behind a title sheet, or else behind all the sheets before it. Those can be
+  // the thinner of the two, if they're foldouts.
+  var least_in_front: Thickness = 0
+  for at, chapter in chapters {
+    paper = chapter.paper_thickness(sizes)
+    if paper > limit - sizes.cover - least_in_front { return at }
+    least_in_front = min(least_in_front + paper, sizes.title)
+  }
+
+  none
+}
+
 // Returns none if the chapters can't go in `max_volumes` volumes, each within `limit`.
 fn fill_if_within(
   chapters: [Block],
   sizes: Thicknesses,
-  limit: Millimeters,
+  limit: Thickness,
   max_volumes: Int,
 ) -> List<Block>? {
   proved require breaks_at_chapters(chapters), limit <= sizes.max
@@ -115,7 +142,7 @@ fn fill_if_within(
   }
 
   proof thick_chapter_rules_out_division(chapters, sizes, limit.units)
-  if chapters.any(chapter => chapter.bound_thickness(sizes) > limit) { return none }
+  if find_thick_chapter(chapters, sizes, limit) is not none { return none }
   volumes = fill(chapters, sizes, limit)
   if volumes.size <= max_volumes { volumes } else { none }
 }
@@ -142,7 +169,7 @@ fn split_at_chapters(sheets: [Sheet]) -> List<Block> {
 // Puts as many chapters in each volume as fit within `limit`, which makes the fewest volumes.
 fn fill(chapters: [Block], sizes: Thicknesses, limit: Millimeters) -> List<Block> {
   proved require breaks_at_chapters(chapters), limit <= sizes.max
-  proved require every chapter in chapters { microns(chapter.sheets, sizes) <= limit.units }
+  proved require not has_thick_chapter(chapters, sizes, limit.units)
   proved require every chapter in chapters { is_unbroken(chapter.sheets) }
   claim is_division(result, sheets_in(chapters), sizes, limit.units)
   claim is_fewest(result, sheets_in(chapters), sizes, limit.units)
@@ -151,26 +178,39 @@ fn fill(chapters: [Block], sizes: Thicknesses, limit: Millimeters) -> List<Block
   var current = Block { sheets: [] }, thickness: Millimeters = sizes.cover
   for at, chapter in chapters {
     invariant sheets_in(volumes) + current.sheets == sheets_in(chapters[..at])
-    invariant thickness.units == microns(current.sheets, sizes)
+    invariant thickness.units == microns(current.sheets, sizes, volumes.size > 0)
     invariant if at == 0 {
       volumes.is_empty() and current.sheets.is_empty()
     } else {
       breaks_at_chapters(volumes + [current]) and thickness <= limit
     }
 
-    invariant are_full(volumes, sizes, limit.units)
+    invariant are_full(volumes, false, sizes, limit.units)
     invariant if volumes.size > 0 {
-      has_no_room(volumes[volumes.size - 1].sheets, current.sheets, sizes, limit.units)
+      has_no_room(
+        volumes[volumes.size - 1].sheets,
+        volumes.size > 1,
+        current.sheets,
+        sizes,
+        limit.units,
+      )
     }
 
     added = chapter.paper_thickness(sizes)
     if thickness + added > limit {
       volumes.push(replace(edit current, Block { sheets: [] }))
-      thickness = sizes.cover
-      prove has_no_room(volumes[volumes.size - 1].sheets, chapter.sheets, sizes, limit.units)
+      thickness = sizes.cover + sizes.title
+      prove has_no_room(
+        volumes[volumes.size - 1].sheets,
+        volumes.size > 1,
+        chapter.sheets,
+        sizes,
+        limit.units,
+      )
     } else if volumes.size > 0 {
       proof stays_without_room(
         volumes[volumes.size - 1].sheets,
+        volumes.size > 1,
         current.sheets,
         chapter.sheets,
         sizes,
@@ -183,7 +223,7 @@ fn fill(chapters: [Block], sizes: Thicknesses, limit: Millimeters) -> List<Block
   }
 
   if not current.sheets.is_empty() { volumes.push(current) }
-  prove are_full(volumes, sizes, limit.units)
+  prove are_full(volumes, false, sizes, limit.units)
   prove is_division(volumes, sheets_in(chapters), sizes, limit.units)
   proof no_division_has_fewer(volumes, sheets_in(chapters), sizes, limit.units)
   volumes
@@ -193,7 +233,7 @@ fn fill(chapters: [Block], sizes: Thicknesses, limit: Millimeters) -> List<Block
 pub spec fn is_division(volumes: [Block], sheets: [Sheet], sizes: Thicknesses, limit: Int) -> Bool {
   sheets_in(volumes) == sheets
     and breaks_at_chapters(volumes)
-    and every volume in volumes { microns(volume.sheets, sizes) <= limit }
+    and every i, volume in volumes { microns(volume.sheets, sizes, i > 0) <= limit }
 }
 
 pub spec fn is_fewest(volumes: [Block], sheets: [Sheet], sizes: Thicknesses, limit: Int) -> Bool {
@@ -207,7 +247,7 @@ pub spec fn is_thinnest(volumes: [Block], sheets: [Sheet], sizes: Thicknesses) -
   every other: List<Block> {
     every limit: Int {
       if other.size <= volumes.size and is_division(other, sheets, sizes, limit) {
-        every volume in volumes { microns(volume.sheets, sizes) <= limit }
+        every i, volume in volumes { microns(volume.sheets, sizes, i > 0) <= limit }
       }
     }
   }
@@ -217,7 +257,18 @@ pub spec fn has_no_division(sheets: [Sheet], sizes: Thicknesses, limit: Int) -> 
   every volumes: List<Block> { not is_division(volumes, sheets, sizes, limit) }
 }
 
-// The refusal gives the pages and the thickness of a chapter that's over the maximum.
+// The chapter is over the limit at the end of the first volume, and by itself in a later one.
+spec fn is_too_thick(chapters: [Block], at: Int, sizes: Thicknesses, limit: Int) -> Bool {
+  0 <= at < chapters.size
+    and microns(sheets_in(chapters[..at]) + chapters[at].sheets, sizes, false) > limit
+    and microns(chapters[at].sheets, sizes, true) > limit
+}
+
+spec fn has_thick_chapter(chapters: [Block], sizes: Thicknesses, limit: Int) -> Bool {
+  any at in 0..chapters.size { is_too_thick(chapters, at, sizes, limit) }
+}
+
+// The refusal gives the pages and the thickness of a chapter that no volume has room for.
 pub spec fn names_thick_chapter(
   refusal: ChapterTooThick,
   sheets: [Sheet],
@@ -225,10 +276,11 @@ pub spec fn names_thick_chapter(
 ) -> Bool {
   refusal.max == sizes.max
     and refusal.thickness > sizes.max
-    and any chapter in split_at_chapters(sheets) {
-      refusal.first_page == chapter.sheets[0].front.number
+    and any at, chapter in split_at_chapters(sheets) {
+      is_too_thick(split_at_chapters(sheets), at, sizes, sizes.max.units)
+        and refusal.first_page == chapter.sheets[0].front.number
         and refusal.last_page == pages_on(chapter.sheets[chapter.sheets.size - 1]).last()?.number
-        and refusal.thickness.units == microns(chapter.sheets, sizes)
+        and refusal.thickness.units == microns(chapter.sheets, sizes, at > 0)
     }
 }
 
@@ -246,8 +298,9 @@ spec fn is_unbroken(sheets: [Sheet]) -> Bool {
 }
 
 // The thickness of a volume of these sheets, in thousandths of a millimeter.
-pub spec fn microns(sheets: [Sheet], sizes: Thicknesses) -> Int {
-  sizes.cover.units + sheets.sum(sheet => if sheet.front.is_foldout {
+pub spec fn microns(sheets: [Sheet], sizes: Thicknesses, is_later: Bool) -> Int {
+  title = if is_later { sizes.title.units } else { 0 }
+  sizes.cover.units + title + sheets.sum(sheet => if sheet.front.is_foldout {
     sizes.foldout.units
   } else {
     sizes.sheet.units

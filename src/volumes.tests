@@ -3,9 +3,10 @@ import ./sheets
 
 // There's room for ten ordinary sheets.
 const binder = Thicknesses { sheet: 0.1, foldout: 0.3, cover: 2, max: 3 }
+const titled = Thicknesses { ..binder, title: 0.1 }
 
-fn division(page_list: Str) -> Text {
-  volumes = divide(sheets.impose(pages.parse(page_list)), binder)
+fn division(page_list: Str, sizes: Thicknesses = binder) -> Text {
+  volumes = divide(sheets.impose(pages.parse(page_list)), sizes)
   volumes.map(volume => "{volume.first_page()}-{volume.last_page()}").join(" ")
 }
 
@@ -38,6 +39,43 @@ test "a chapter that's too thick by itself is refused" {
   }
 }
 
+test "a title sheet takes room in each volume but the first" {
+  expect division("1-10 chapter\n11-20 chapter", titled) == "1-20"
+  expect division("1-20 chapter\n21-38 chapter", titled) == "1-20 21-38"
+
+  two_full_volumes = "1-20 chapter\n21-30 chapter\n31-40 chapter"
+  expect division(two_full_volumes) == "1-20 21-40"
+  expect division(two_full_volumes, titled) == "1-20 21-30 31-40"
+}
+
+test "title sheets count in making the volumes even" {
+  // Without a title sheet these are 2.55 and 2.6 mm, or 2.65 and 2.5 mm.
+  with_foldout = "1 foldout\n2-9\n10-11 chapter\n12-21 chapter"
+  expect division(with_foldout, Thicknesses { ..binder, foldout: 0.15 }) == "1-9 10-21"
+  expect division(with_foldout, Thicknesses { ..titled, foldout: 0.15 }) == "1-11 12-21"
+}
+
+test "a chapter with no room for its title sheet is refused, and measured with it" {
+  expect division("1-6\n7-26 chapter\n27-60 chapter", titled) fails ChapterTooThick {
+    first_page: 7,
+    last_page: 26,
+    thickness: 3.1,
+    max: 3,
+  }
+
+  expect division("1-21\n22 chapter", titled) fails ChapterTooThick { thickness: 3.1, .. }
+}
+
+test "a chapter with no room for a title sheet may fit behind a thin foldout in the first volume" {
+  sizes = Thicknesses { ..titled, foldout: 0.05, max: 3.05 }
+  expect division("1 foldout\n2-21 chapter", sizes) == "1-21"
+  expect division("1 foldout\n2-21 chapter\n22 chapter", sizes) == "1-21 22-22"
+  expect division("1 foldout\n2-21 chapter\n22-41 chapter", sizes) fails ChapterTooThick {
+    first_page: 22,
+    ..,
+  }
+}
+
 type SheetCount = Int where 1 <= it <= 8
 type FoldoutCount = Int where 0 <= it <= 1
 type Outline = List<(SheetCount, FoldoutCount)> where 1 <= it.size <= 8
@@ -54,18 +92,21 @@ fn sheets_of(outline: Outline) -> List<Sheet> {
   book
 }
 
-// Tries every choice of chapter breaks, and returns the fewest volumes that `binder` can take, with
-// the least that the thickest of them can measure.
-fn best_by_search(outline: Outline) -> (Int, Int)? {
+// Tries every choice of chapter breaks, and returns the fewest volumes that the binder can take,
+// with the least that the thickest of them can measure.
+fn best_by_search(outline: Outline, sizes: Thicknesses) -> (Int, Int)? {
   var fitting = List<(Int, Int)>()
   for breaks in 0..1 << (outline.size - 1) {
-    var volumes: List<Int> = [2000]
+    var volumes: List<Int> = [sizes.cover.units]
     for i, (plain, foldouts) in outline {
-      if i > 0 and ((breaks >> (i - 1)) & 1) == 1 { volumes.push(2000) }
-      volumes[volumes.size - 1] += 100 * plain + 300 * foldouts
+      if i > 0 and ((breaks >> (i - 1)) & 1) == 1 {
+        volumes.push(sizes.cover.units + sizes.title.units)
+      }
+
+      volumes[volumes.size - 1] += sizes.sheet.units * plain + sizes.foldout.units * foldouts
     }
 
-    if volumes.max() is some(thickest) and thickest <= 3000 {
+    if volumes.max() is some(thickest) and thickest <= sizes.max.units {
       fitting.push((volumes.size, thickest))
     }
   }
@@ -74,12 +115,15 @@ fn best_by_search(outline: Outline) -> (Int, Int)? {
 }
 
 test "matches a search of every division" (outline: Outline) {
+  // The thickest title sheet is thicker than some whole chapters.
+  sizes = Thicknesses { ..binder, title: each(0, 0.1, 0.45) }
   book = sheets_of(outline)
-  if best_by_search(outline) is some((count, thickest)) {
-    volumes = divide(book, binder)
+  if best_by_search(outline, sizes) is some((count, thickest)) {
+    volumes = divide(book, sizes)
+    measured = List.filled_by(volumes.size, i => volumes[i].bound_thickness(sizes, i > 0).units)
     expect volumes.size == count
-    expect volumes.map(volume => volume.bound_thickness(binder).units).max() == thickest
+    expect measured.max() == thickest
   } else {
-    expect divide(book, binder) fails ChapterTooThick { .. }
+    expect divide(book, sizes) fails ChapterTooThick { .. }
   }
 }
