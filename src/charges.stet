@@ -33,19 +33,28 @@ fn item_for(sheet: Sheet) -> Item {
 
 fn count_of(sheets: [Sheet], item: Item) -> Int { sheets.count(sheet => item_for(sheet) == item) }
 
-// Returns a charge for each of the four kinds of sheet, even if there are none of that kind.
-pub fn for_printing(sheets: [Sheet], paper: Paper, foldout: Paper) -> List<Charge>
-    fails money.TooLarge {
-  claim if fits(printing_cents(sheets, paper, foldout)) { succeeds }
-  claim if succeeds { itemizes_printing(result, sheets, paper, foldout) }
-  claim if succeeds { cents_in(result) == printing_cents(sheets, paper, foldout) }
+// Returns a charge for each of the four kinds of sheet, even if there are none of that kind. The
+// `title_sheets` are in addition to `sheets`, and are billed with the black-and-white ones.
+pub fn for_printing(
+  sheets: [Sheet],
+  paper: Paper,
+  foldout: Paper,
+  title_sheets: Size = 0,
+) -> List<Charge> fails money.TooLarge {
+  spec cents = printing_cents(sheets, paper, foldout) + title_sheets * paper.black.units
+  claim if fits(cents) { succeeds }
+  claim if succeeds {
+    itemizes_printing(result, sheets, paper, foldout, title_sheets)
+  }
+
+  claim if succeeds { cents_in(result) == cents }
   claim if succeeds and pages_in(sheets).all(page => not page.is_color) {
     has_no_color_charge(result)
   }
 
   proof counting_by_kind_prices_each_sheet(sheets, paper, foldout)
   [
-    charge(:black_sheet, count_of(sheets, :black_sheet), paper.black),
+    charge(:black_sheet, count_of(sheets, :black_sheet) + title_sheets, paper.black),
     charge(:color_sheet, count_of(sheets, :color_sheet), paper.color),
     charge(:black_foldout, count_of(sheets, :black_foldout), foldout.black),
     charge(:color_foldout, count_of(sheets, :color_foldout), foldout.color),
@@ -76,9 +85,10 @@ pub spec fn itemizes_printing(
   sheets: [Sheet],
   paper: Paper,
   foldout: Paper,
+  title_sheets: Int,
 ) -> Bool {
   [black, color, black_foldout, color_foldout] = lines else return false
-  bills_for(black, :black_sheet, tally(sheets, false, false), paper.black)
+  bills_for(black, :black_sheet, tally(sheets, false, false) + title_sheets, paper.black)
     and bills_for(color, :color_sheet, tally(sheets, false, true), paper.color)
     and bills_for(black_foldout, :black_foldout, tally(sheets, true, false), foldout.black)
     and bills_for(color_foldout, :color_foldout, tally(sheets, true, true), foldout.color)

@@ -25,10 +25,18 @@ pub data Order {
   rush: Text? = none,
   one_sided: Bool = false,
   no_color: Bool = false,
+  title_sheets: Bool = false,
 }
 
-// `thickness` includes the cover, and `characters` is how many of the spine's are charged for.
-pub data Volume { contents: Block, thickness: Millimeters, spine: Text, characters: Size }
+// A title sheet comes before `contents`, which has only the thesis's own sheets. `thickness`
+// includes it and the cover, and `characters` is how many of the spine's are charged for.
+pub data Volume {
+  contents: Block,
+  thickness: Millimeters,
+  spine: Text,
+  characters: Size,
+  has_title_sheet: Bool = false,
+}
 
 // The volumes and charges are those of one copy, since the copies are alike.
 pub data Quote { volumes: List<Volume>, charges: List<Charge>, totals: Totals }
@@ -46,7 +54,7 @@ pub fn quote(thesis: [Page], bindery: Bindery, order: Order) -> Quote
   claim if fails TooLarge {}
       and sizes_for(bindery, order) is some(sizes)
       and volumes.divide(lay_out(thesis, order), sizes) returns blocks
-      and bind(blocks, sizes, order.spine) returns bound {
+      and bind(blocks, sizes, order) returns bound {
     is_too_dear(bound, bindery, order)
   }
 
@@ -73,6 +81,11 @@ pub fn quote(thesis: [Page], bindery: Bindery, order: Order) -> Quote
 
   claim if succeeds and not order.one_sided { has_no_needless_blank(sheets_of(result)) }
   claim if succeeds and order.one_sided { has_every_back_blank(sheets_of(result)) }
+
+  // If title sheets are ordered, each volume after the first has one. No other volume ever does.
+  claim if succeeds {
+    every i, volume in result.volumes { volume.has_title_sheet == (order.title_sheets and i > 0) }
+  }
 
   // The book is divided only between chapters, and no volume is too thick for the binder.
   claim if succeeds { breaks_at_chapters(blocks_of(result)) }
@@ -119,13 +132,15 @@ pub fn quote(thesis: [Page], bindery: Bindery, order: Order) -> Quote
     foldout: bindery.foldout.thickness_mm,
     cover: cover.thickness_mm,
     max: bindery.max_thickness_mm,
+    title: if order.title_sheets { paper.thickness_mm } else { 0 },
   }
 
   book = lay_out(thesis, order)
-  bound = bind(volumes.divide(book, sizes), sizes, order.spine)
+  bound = bind(volumes.divide(book, sizes), sizes, order)
 
   priced_paper = if order.one_sided { paper.for_one_side() } else { paper }
-  var bill = charges.for_printing(book, priced_paper, bindery.foldout)
+  title_sheets = bound.count(volume => volume.has_title_sheet)
+  var bill = charges.for_printing(book, priced_paper, bindery.foldout, title_sheets)
   bill.push(charges.charge(:cover, bound.size, cover.price))
   characters = bound.sum(volume => volume.characters)
   bill.push(charges.charge(:lettering, characters, bindery.lettering_per_character))
@@ -144,24 +159,26 @@ pub fn lay_out(thesis: [Page], order: Order) -> List<Sheet> {
   sheets.impose(thesis.map(page => Page { ..page, is_color: false }), order.one_sided)
 }
 
-fn bind(blocks: [Block], sizes: Thicknesses, wording: Str) -> List<Volume> {
+fn bind(blocks: [Block], sizes: Thicknesses, order: Order) -> List<Volume> {
   claim result.map(volume => volume.contents) == blocks
-  claim every volume in result {
-    volume.thickness.units == microns(volume.contents.sheets, sizes, false)
+  claim every i, volume in result {
+    volume.thickness.units == microns(volume.contents.sheets, sizes, i > 0)
+      and volume.has_title_sheet == (order.title_sheets and i > 0)
   }
 
   claim every i, volume in result {
-    volume.spine == lettering.spine_for(wording, i + 1, result.size)
+    volume.spine == lettering.spine_for(order.spine, i + 1, result.size)
       and volume.characters == lettering.count_characters(volume.spine)
   }
 
   List.filled_by(blocks.size, index => {
-    spine = lettering.spine_for(wording, index + 1, blocks.size)
+    spine = lettering.spine_for(order.spine, index + 1, blocks.size)
     Volume {
       contents: blocks[index],
-      thickness: blocks[index].bound_thickness(sizes),
+      thickness: blocks[index].bound_thickness(sizes, is_later: index > 0),
       spine,
       characters: lettering.count_characters(spine),
+      has_title_sheet: order.title_sheets and index > 0,
     }
   })
 }
@@ -192,13 +209,16 @@ spec fn as_printed(thesis: [Page], order: Order) -> [Page] {
 
 spec fn blocks_of(quoted: Quote) -> [Block] { quoted.volumes.map(volume => volume.contents) }
 spec fn sheets_of(quoted: Quote) -> [Sheet] { sheets_in(blocks_of(quoted)) }
+spec fn title_sheets_in(bound: [Volume]) -> Int { bound.count(volume => volume.has_title_sheet) }
 
 pub spec fn sizes_for(bindery: Bindery, order: Order) -> Thicknesses? {
+  paper = try bindery.papers.get(order.paper)
   Thicknesses {
-    sheet: (try bindery.papers.get(order.paper)).thickness_mm,
+    sheet: paper.thickness_mm,
     foldout: bindery.foldout.thickness_mm,
     cover: (try bindery.covers.get(order.cover)).thickness_mm,
     max: bindery.max_thickness_mm,
+    title: if order.title_sheets { paper.thickness_mm } else { 0 },
   }
 }
 
@@ -257,7 +277,8 @@ spec fn is_bindable(volume: Volume, bindery: Bindery, order: Order) -> Bool {
     }
   })
 
-  volume.thickness.units == cover.thickness_mm.units + leaves
+  title = if volume.has_title_sheet { paper.thickness_mm.units } else { 0 }
+  volume.thickness.units == cover.thickness_mm.units + title + leaves
     and volume.thickness <= bindery.max_thickness_mm
 }
 
@@ -271,6 +292,7 @@ spec fn cents_for(bound: [Volume], bindery: Bindery, order: Order) -> Int? {
   paper = try priced_paper_for(bindery, order)
   cover = try bindery.covers.get(order.cover)
   printing_cents(sheets_in(bound.map(volume => volume.contents)), paper, bindery.foldout)
+    + title_sheets_in(bound) * paper.black.units
     + bound.size * cover.price.units
     + bound.sum(volume => volume.characters) * bindery.lettering_per_character.units
 }
@@ -280,8 +302,9 @@ spec fn itemizes_contents(quoted: Quote, bindery: Bindery, order: Order) -> Bool
   cover = bindery.covers.get(order.cover) else return false
   lines = quoted.charges
   characters = quoted.volumes.sum(volume => volume.characters)
+  titles = title_sheets_in(quoted.volumes)
   lines.size == 6
-    and itemizes_printing(lines[..4], sheets_of(quoted), paper, bindery.foldout)
+    and itemizes_printing(lines[..4], sheets_of(quoted), paper, bindery.foldout, titles)
     and bills_for(lines[4], :cover, quoted.volumes.size, cover.price)
     and bills_for(lines[5], :lettering, characters, bindery.lettering_per_character)
 }

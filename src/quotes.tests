@@ -51,6 +51,39 @@ test "a one-sided copy is thicker, so it can take more volumes or be refused" {
   expect quote_for("1-251", one_sided) fails ChapterTooThick { thickness: 30.1, .. }
 }
 
+test "each volume after the first has a title sheet, if they're ordered" {
+  thesis = "1-400 chapter\n401-800 chapter\n801-1200 chapter"
+  titled = Order { ..cloth, title_sheets: true }
+  expect quote_for(thesis, titled).volumes.map(volume => (volume.has_title_sheet, volume.thickness))
+    == [(false, 25), (true, 25.1), (true, 25.1)]
+  expect quote_for(thesis, cloth).volumes.all(volume => not volume.has_title_sheet)
+  expect quote_for("1-500", titled) == quote_for("1-500", cloth)
+}
+
+test "a title sheet is black, even in a thesis that's all color" {
+  order = Order { paper: "cotton", cover: "cloth", title_sheets: true }
+  quoted = quote_for("1-200 color\n201-400 chapter color", order)
+  expect quoted.charges.filter(line => line.quantity > 0) == [
+    Charge { item: :black_sheet, quantity: 1, unit_price: 0.30, amount: 0.30 },
+    Charge { item: :color_sheet, quantity: 200, unit_price: 1.10, amount: 220 },
+    Charge { item: :cover, quantity: 2, unit_price: 38, amount: 76 },
+  ]
+  expect quoted.totals.total == 296.30
+}
+
+test "a title sheet can take another volume, or make a chapter too thick" {
+  titled = Order { ..cloth, title_sheets: true }
+  thesis = "1-500\n501-750 chapter\n751-1000 chapter"
+  expect quote_for(thesis, cloth).volumes.map(volume => volume.thickness) == [30, 30]
+  expect quote_for(thesis, titled).volumes.map(volume => volume.thickness) == [30, 17.6, 17.6]
+  expect quote_for("1-500\n501-1000 chapter", titled) fails ChapterTooThick {
+    first_page: 501,
+    last_page: 1000,
+    thickness: 30.1,
+    max: 30,
+  }
+}
+
 test "every volume's spine is lettered and charged for, with its number" {
   order = Order { ..cloth, spine: "A. Roy" }
   expect quote_for("1-2", order).totals.per_copy == 39.87
