@@ -20,7 +20,8 @@ data Options {
   spine: Text?,             // the wording to letter on the spine
   one_sided: Bool,          // print each page on the front of its own sheet
   no_color: Bool,           // print color pages in black and white
-  order: cli.File?,         // sets of unlike copies, in JSON, in place of the six options above
+  title_sheets: Bool,       // open each volume after the first with a title sheet
+  order: cli.File?,         // sets of unlike copies, in JSON, in place of the seven options above
   rush: Text?,              // one of the bindery's rush services
   sheets: Bool,             // list every sheet before the quote
 }
@@ -33,7 +34,8 @@ data Options {
         and spine is none
         and not one_sided
         and not no_color),
-    "--order can't be used with --paper, --cover, --copies, --spine, --one-sided or --no-color"
+    "--order can't be used with --paper, --cover, --copies, --spine, --one-sided or --no-color",
+    order is none or not title_sheets, "--order can't be used with --title-sheets"
 
 Options is cli.Cli {
   page_list as "PAGES"
@@ -87,6 +89,7 @@ fn quote_like_copies(thesis: [pages.Page], prices: bindery.Bindery, options: Opt
     rush: options.rush,
     one_sided: options.one_sided,
     no_color: options.no_color,
+    title_sheets: options.title_sheets,
   }
 
   quoted = quotes.quote(thesis, prices, order) catch e { fail Failure.refused("{e}") }

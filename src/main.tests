@@ -8,6 +8,7 @@ const example_thesis: [u8] = embed "../example/thesis.txt"
 const example_bindery: [u8] = embed "../example/bindery.json"
 const cloth = "thesis.txt bindery.json --paper bond --cover cloth"
 const card = "thesis.txt bindery.json --paper bond --cover card"
+const cotton = "thesis.txt bindery.json --paper cotton --cover cloth"
 const short_thesis = "1-3\n4-6 chapter\n7 color\n8 foldout color\n9-10 chapter\n"
 const one_sided_field = `, "one_sided": {"black": 0.08, "color": 0.5}`
 
@@ -166,6 +167,75 @@ test "--no-color with --one-sided charges the one-sided black rate" with scenari
     write_file("thesis.txt", short_thesis)
     write_file("bindery.json", example_bindery.replace("0.75", "0.75" + one_sided_field))
     expect run_command("{card} --no-color --one-sided") == CommandResult { stdout: "{expected}\n" }
+  })
+}
+
+test "--title-sheets adds a sheet and a blank side to volume 2, and bills it" with scenarios {
+  expected = """
+    Volume 1: pages 1-140, 72 sheets, 4 blank sides, 16.81 mm thick
+      Spine: Roy Vol. 1
+    Volume 2: pages 141-371, 118 sheets, 4 blank sides, 24.46 mm thick
+      Spine: Roy Vol. 2
+
+    Black-and-white sheets    179 x 0.30   53.70
+    Color sheets                8 x 1.10    8.80
+    Black-and-white foldouts    2 x 2.50    5.00
+    Color foldouts              1 x 4.00    4.00
+    Covers                     2 x 38.00   76.00
+    Spine characters           16 x 0.35    5.60
+    Subtotal                              153.10
+    Quantity discount                 5%   -7.66
+    Rush fee                         50%   72.72
+    Each copy                             218.16
+    Rush fee for the order                 15.00
+    Total for 4 copies                    887.64
+    """
+  with_tool(() => {
+    expect run_command("{cotton} --copies 4 --spine Roy --rush next-day --title-sheets")
+      == CommandResult { stdout: "{expected}\n" }
+  })
+}
+
+test "--sheets lists a title sheet as the first of its volume" with scenarios {
+  rows = "     1     72    139    140\n"
+    + "     2      1  title  blank\n"
+    + "     2      2    141    142  chapter\n"
+  with_tool(() => {
+    expect run_command("{cotton} --title-sheets --sheets").stdout.contains(rows)
+  })
+}
+
+test "--title-sheets changes nothing in a copy of one volume" with scenarios {
+  options = each("", "--sheets")
+  with_tool(() => {
+    titled = run_command("{card} {options} --title-sheets")
+    expect titled == run_command("{card} {options}")
+    expect titled.stdout.contains("pages 1-371, 189 sheets") and titled.stdout.ends_with(" 45.86\n")
+  })
+}
+
+test "a title sheet costs what the copy's other black-and-white sheets do" with scenarios {
+  expected = """
+    Volume 1: pages 1-140, 140 sheets, 140 blank sides, 27.69 mm thick
+    Volume 2: pages 141-262, 123 sheets, 123 blank sides, 24.68 mm thick
+    Volume 3: pages 263-371, 110 sheets, 110 blank sides, 23.18 mm thick
+
+    Black-and-white sheets    354 x 0.20   70.80
+    Color sheets               16 x 0.90   14.40
+    Black-and-white foldouts    2 x 2.50    5.00
+    Color foldouts              1 x 4.00    4.00
+    Covers                     3 x 38.00  114.00
+    Each copy                             208.20
+    Total for 1 copy                      208.20
+    """
+  prices = example_bindery.replace("1.1", `1.1, "one_sided": {"black": 0.2, "color": 0.9}`)
+  with_tool(() => {
+    write_file("bindery.json", prices)
+    expect run_command("{cotton} --one-sided --title-sheets")
+      == CommandResult { stdout: "{expected}\n" }
+
+    two_sided = run_command("{cotton} --title-sheets").stdout
+    expect two_sided.contains(" 179 x 0.30 ") and two_sided.ends_with(" 147.50\n")
   })
 }
 
@@ -474,6 +544,14 @@ test "--order is refused with any option that a set has, even at its default" wi
       2,
       "--order can't be used with --paper, --cover, --copies, --spine, --one-sided or --no-color (see --help)",
     )
+  })
+}
+
+test "--order is refused with --title-sheets" with scenarios {
+  with_tool(() => {
+    write_file("order.json", library_and_committee)
+    expect run_command("{with_order} --title-sheets")
+      == failure(2, "--order can't be used with --title-sheets (see --help)")
   })
 }
 

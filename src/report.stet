@@ -55,11 +55,12 @@ fn volume_list(quoted: Quote) -> Text {
 pub fn sheet_plan(quoted: Quote) -> Text {
   var rows: List<List<Text>> = [["Volume", "Sheet", "Front", "Back", "Notes"]]
   for volume_index, volume in quoted.volumes {
+    if volume.has_title_sheet { rows.push(["{volume_index + 1}", "1", "title", "blank", ""]) }
     for index, sheet in volume.contents.sheets {
       back = if sheet.back is some(page) { "{page.number}" } else { "blank" }
       rows.push([
         "{volume_index + 1}",
-        "{index + 1}",
+        "{Int(volume.has_title_sheet) + index + 1}",
         "{sheet.front.number}",
         back,
         notes_on(sheet),
@@ -80,9 +81,10 @@ fn notes_on(sheet: Sheet) -> Text {
 
 fn describe(number: Int, volume: Volume) -> Text {
   contents = volume.contents
-  blanks = contents.sheets.count(sheet => sheet.back is none)
+  title_sheets = Int(volume.has_title_sheet)
+  blanks = title_sheets + contents.sheets.count(sheet => sheet.back is none)
   "Volume {number}: pages {contents.first_page()}-{contents.last_page()}, "
-    + "{contents.sheets.size.with_noun("sheet", "sheets")}, "
+    + "{(title_sheets + contents.sheets.size).with_noun("sheet", "sheets")}, "
     + "{blanks.with_noun("blank side", "blank sides")}, "
     + "{volume.thickness.text().without_trailing_zeros()} mm thick\n"
 }
