@@ -425,6 +425,14 @@ const library_and_committee = `
   ]
   `
 
+const archive_and_mine = `
+  [
+    {"name": "Archive", "paper": "cotton", "cover": "cloth", "copies": 2, "spine": "Roy",
+      "one_sided": true, "title_sheets": true},
+    {"name": "Mine", "paper": "cotton", "cover": "cloth"}
+  ]
+  `
+
 test "--order quotes unlike sets together" with scenarios {
   expected = """
     Library: 1 copy, cotton, cloth, one-sided
@@ -461,6 +469,49 @@ test "--order quotes unlike sets together" with scenarios {
     write_file("thesis.txt", short_thesis)
     write_file("order.json", library_and_committee)
     expect run_command("{with_order} --rush next-day") == CommandResult { stdout: "{expected}\n" }
+  })
+}
+
+test "only a set that asks for title sheets has them, and its heading doesn't say" with scenarios {
+  expected = """
+    Archive: 2 copies, cotton, cloth, one-sided
+    Volume 1: pages 1-140, 140 sheets, 140 blank sides, 27.69 mm thick
+      Spine: Roy Vol. 1
+    Volume 2: pages 141-262, 123 sheets, 123 blank sides, 24.68 mm thick
+      Spine: Roy Vol. 2
+    Volume 3: pages 263-371, 110 sheets, 110 blank sides, 23.18 mm thick
+      Spine: Roy Vol. 3
+
+    Black-and-white sheets    354 x 0.30  106.20
+    Color sheets               16 x 1.10   17.60
+    Black-and-white foldouts    2 x 2.50    5.00
+    Color foldouts              1 x 4.00    4.00
+    Covers                     3 x 38.00  114.00
+    Spine characters           24 x 0.35    8.40
+    Subtotal                              255.20
+    Quantity discount                 5%  -12.76
+    Each copy                             242.44
+
+    Mine: 1 copy, cotton, cloth, two-sided
+    Volume 1: pages 1-140, 72 sheets, 4 blank sides, 16.81 mm thick
+    Volume 2: pages 141-371, 117 sheets, 3 blank sides, 24.3 mm thick
+
+    Black-and-white sheets    178 x 0.30   53.40
+    Color sheets                8 x 1.10    8.80
+    Black-and-white foldouts    2 x 2.50    5.00
+    Color foldouts              1 x 4.00    4.00
+    Covers                     2 x 38.00   76.00
+    Subtotal                              147.20
+    Quantity discount                 5%   -7.36
+    Each copy                             139.84
+
+    Archive             2 x 242.44  484.88
+    Mine                1 x 139.84  139.84
+    Total for 3 copies              624.72
+    """
+  with_tool(() => {
+    write_file("order.json", archive_and_mine)
+    expect run_command(with_order) == CommandResult { stdout: "{expected}\n" }
   })
 }
 
@@ -520,6 +571,10 @@ test "a mistake in the order exits with 2" with scenarios {
       "[1].sides: line 3: the name at column 59 isn't allowed here",
     ),
     (library_and_committee.replace("2", "0"), "[1].copies: must be at least 1"),
+    (
+      archive_and_mine.replace(`"title_sheets": true`, `"title_sheets": "yes"`),
+      "[0].title_sheets: must be true or false",
+    ),
   )
   with_tool(() => {
     write_file("order.json", order)
@@ -549,7 +604,7 @@ test "--order is refused with any option that a set has, even at its default" wi
 
 test "--order is refused with --title-sheets" with scenarios {
   with_tool(() => {
-    write_file("order.json", library_and_committee)
+    write_file("order.json", archive_and_mine)
     expect run_command("{with_order} --title-sheets")
       == failure(2, "--order can't be used with --title-sheets (see --help)")
   })

@@ -148,6 +148,7 @@ pub fn alone(set: CopySet, rush: Text? = none) -> Order {
     rush,
     one_sided: set.one_sided,
     no_color: set.no_color,
+    title_sheets: set.title_sheets,
   }
 }
 
@@ -237,8 +238,8 @@ pub proof fn together_is_no_dearer_than_apart(
 }
 
 spec fn order_for(set: CopySet, copies: Copies, rush: Text?) -> Order {
-  CopySet { paper, cover, spine, one_sided, no_color, .. } = set
-  Order { paper, cover, copies, spine, rush, one_sided, no_color }
+  CopySet { paper, cover, spine, one_sided, no_color, title_sheets, .. } = set
+  Order { paper, cover, copies, spine, rush, one_sided, no_color, title_sheets }
 }
 
 spec fn can_make_set(book: [Sheet], bindery: Bindery, set: CopySet) -> Bool {

@@ -19,6 +19,7 @@ pub data CopySet {
   spine: Text = "",
   one_sided: Bool = false,
   no_color: Bool = false,
+  title_sheets: Bool = false,
 }
 
 pub CopySet is Json

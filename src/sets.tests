@@ -6,15 +6,31 @@ fn parse_named(names: [Text]) -> CopySets {
 
 const full = `
   [{"name": "Mine", "paper": "bond", "cover": "card",
-    "copies": 2, "spine": "Roy", "one_sided": true, "no_color": true}]
+    "copies": 2, "spine": "Roy", "one_sided": true, "no_color": true, "title_sheets": true}]
   `
 
 test "each field is read, and the optional ones have defaults" {
   mine = CopySet { name: "Mine", paper: "bond", cover: "card" }
-  expect parse(full)
-    == [CopySet { ..mine, copies: 2, spine: "Roy", one_sided: true, no_color: true }]
-  expect parse_named(["Mine"])
-    == [CopySet { ..mine, copies: 1, spine: "", one_sided: false, no_color: false }]
+  expect parse(full) == [
+    CopySet {
+      ..mine,
+      copies: 2,
+      spine: "Roy",
+      one_sided: true,
+      no_color: true,
+      title_sheets: true,
+    },
+  ]
+  expect parse_named(["Mine"]) == [
+    CopySet {
+      ..mine,
+      copies: 1,
+      spine: "",
+      one_sided: false,
+      no_color: false,
+      title_sheets: false,
+    },
+  ]
 }
 
 test "a field that's missing, unknown, repeated or invalid is refused" {
