@@ -388,10 +388,12 @@ test "the command prints the library's quote for any files and options" (
   rush = if order.rush is some(name) { "--rush {name}" } else { "" }
   sides = if sample.one_sided { "--one-sided" } else { "" }
   color = if sample.no_color { "--no-color" } else { "" }
+  titles = if sample.title_sheets { "--title-sheets" } else { "" }
+  options = "--copies {order.copies} {spine} {rush} {sides} {color} {titles}"
   with_tool(() => {
     write_file("thesis.txt", page_list_of(sample, line_break.text))
     write_file("bindery.json", price_list_of(sample))
-    expect run_command("{cloth} --sheets --copies {order.copies} {spine} {rush} {sides} {color}")
+    expect run_command("{cloth} --sheets {options}")
       == CommandResult { stdout: "{report.sheet_plan(quoted)}\n{report.summary(quoted, order)}" }
   })
 }
@@ -623,7 +625,8 @@ test "the command prints the library's quote for any order" (order: OrderSample)
   entries = ordered.map(set => {
     "\{\"name\": \"{set.name}\", \"paper\": \"bond\", \"cover\": \"cloth\", "
       + "\"copies\": {set.copies}, \"spine\": {json.quote(set.spine)}, "
-      + "\"one_sided\": {set.one_sided}, \"no_color\": {set.no_color}}"
+      + "\"one_sided\": {set.one_sided}, \"no_color\": {set.no_color}, "
+      + "\"title_sheets\": {set.title_sheets}}"
   })
 
   quoted = orders.quote(order.base.thesis(), order.bindery(), ordered, order.base.order().rush)

@@ -2,7 +2,7 @@ import ./bindery as price_list { NotOffered }
 import ./charges { Item }
 import ./money
 import ./pages
-import ./samples { Sample }
+import ./samples { Marks, Sample }
 import ./volumes { ChapterTooThick }
 
 const example: [u8] = embed "../example/bindery.json"
@@ -128,7 +128,7 @@ fn best_division(sample: Sample) -> (Int, Int) {
     count += 1
     for end in reverse 1..=chapters.size {
       for start in 0..end {
-        last = sample.cover_microns + chapters[start..end].sum()
+        last = sample.cover_microns + sample.title_microns() + chapters[start..end].sum()
         thickest[end] = min(thickest[end], max(thickest[start], last))
       }
     }
@@ -149,6 +149,7 @@ test "any order is quoted as a plain model works it out" (sample: Sample) {
   for index, volume in quoted.volumes {
     number = if count > 1 and wording.characters > 0 { " Vol. {index + 1}" } else { "" }
     expect volume.spine == wording.lettered + number
+    expect volume.has_title_sheet == (sample.title_sheets and index > 0)
     characters += wording.characters + number.replace(" ", "").size
   }
 
@@ -157,7 +158,9 @@ test "any order is quoted as a plain model works it out" (sample: Sample) {
     if sheet.is_color and not sample.no_color { stock.color } else { stock.black }
   })
 
-  subtotal = printing + count * sample.cover_price + characters * sample.character_price
+  title_price = sample.stock(Marks { is_color: false, is_foldout: false }).black
+  titles = if sample.title_sheets { (count - 1) * title_price } else { 0 }
+  subtotal = printing + titles + count * sample.cover_price + characters * sample.character_price
   per_copy = sample.cents_per_copy(subtotal, sample.copies)
   (_, rush_fee) = sample.rush else (0, 0)
   expect quoted.totals.subtotal.units == subtotal
@@ -194,6 +197,7 @@ test "any pages and prices give a quote or a refusal, without a panic" (
   spine: Text,
   one_sided: Bool,
   no_color: Bool,
+  title_sheets: Bool,
 ) {
   offering = Bindery {
     ..prices,
@@ -201,7 +205,7 @@ test "any pages and prices give a quote or a refusal, without a panic" (
     covers: Map.of_pairs([("cloth", cover)]),
   }
 
-  order = Order { ..cloth, copies, spine, one_sided, no_color }
+  order = Order { ..cloth, copies, spine, one_sided, no_color, title_sheets }
   quoted = quote(thesis, offering, order) catch _ { return }
   expect quoted.volumes.all(volume => volume.thickness <= prices.max_thickness_mm)
 }

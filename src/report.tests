@@ -46,11 +46,13 @@ test "each volume is printed with its pages, sheets, blanks, thickness and spine
   var at = 0, next_page = 1
   for index, volume in quote_for(sample).volumes {
     page_count = pages_of(volume).size
-    sheet_count = volume.contents.sheets.size
+    titles = Int(sample.title_sheets and index > 0)
+    sheet_count = volume.contents.sheets.size + titles
     ["Volume", number, "pages", range, sheets, _, blanks, "blank", _, thickness, "mm", "thick"] =
       lines[at].words().list() else panic("can't read {lines[at]}")
     expect number == "{index + 1}:" and range == "{next_page}-{next_page + page_count - 1},"
-    expect number_in(sheets) == sheet_count and number_in(blanks) == 2 * sheet_count - page_count
+    expect number_in(sheets) == sheet_count
+      and number_in(blanks) == 2 * sheet_count - page_count - titles
     expect scaled(thickness, 3) == volume.thickness.units
     next_page += page_count
     at += 1
@@ -132,9 +134,16 @@ test "the sheet plan shows each page once, on its sheet, with the right notes" (
   lines = plan.lines()
   var at = 1, shown = List<Int>()
   for volume_index, volume in quoted.volumes {
+    var first = 1
+    if sample.title_sheets and volume_index > 0 {
+      expect lines[at].words().list().join(" ") == "{volume_index + 1} 1 title blank"
+      first = 2
+      at += 1
+    }
+
     for index, sheet in volume.contents.sheets {
       words = lines[at].words().list()
-      expect (number_in(words[0]), number_in(words[1])) == (volume_index + 1, index + 1)
+      expect (number_in(words[0]), number_in(words[1])) == (volume_index + 1, first + index)
       expect number_in(words[2]) == sheet.front.number
 
       sides = words[2..4].filter(side => side != "blank").map(side => thesis[number_in(side) - 1])

@@ -25,7 +25,7 @@ pub table Wording | typed: Str      | lettered: Str   | characters: Int {
   accented        | "Zoe\u{308} 王" | "Zoe\u{308} 王" | 4
 }
 
-// `spare` is how much thicker a volume may be than the thickest chapter in its cover.
+// `spare` is how much thicker a volume may be than the thickest chapter needs.
 pub data Sample {
   chapters: Chapters,
   has_front_matter: Bool,
@@ -42,6 +42,7 @@ pub data Sample {
   wording: Wording,
   one_sided: Bool,
   no_color: Bool,
+  title_sheets: Bool,
 }
 
 // Returns whether each of the chapter's sheets is a foldout, and whether it has color.
@@ -73,8 +74,16 @@ pub fn Sample.chapter_microns(self) -> List<Int> {
   @chapters.map(chapter => @sheets_for(chapter).sum(sheet => @stock(sheet).microns))
 }
 
+pub fn Sample.title_microns(self) -> Int {
+  if @title_sheets { @paper.microns } else { 0 }
+}
+
+// A chapter needs room for a title sheet, or else for all that comes before it.
 pub fn Sample.max_microns(self) -> Int {
-  @cover_microns + (@chapter_microns().max() else panic("there's a chapter")) + @spare
+  chapters = @chapter_microns()
+  needs =
+    List.filled_by(chapters.size, i => chapters[i] + min(@title_microns(), chapters[..i].sum()))
+  @cover_microns + (needs.max() else panic("there's a chapter")) + @spare
 }
 
 fn nearest_cent(cents: Int, hundredths_of_percent: Int) -> Int {
@@ -151,6 +160,7 @@ pub fn Sample.order(self) -> Order {
     rush: if @rush is none { none } else { "fast" },
     one_sided: @one_sided,
     no_color: @no_color,
+    title_sheets: @title_sheets,
   }
 }
 
@@ -160,6 +170,7 @@ pub data Choice {
   wording: Wording,
   one_sided: Bool,
   no_color: Bool,
+  title_sheets: Bool,
 }
 
 pub type Choices = List<Choice> where 1 <= it.size <= 20
@@ -175,11 +186,15 @@ pub fn OrderSample.samples(self) -> List<Sample> {
     wording: choice.wording,
     one_sided: choice.one_sided,
     no_color: choice.no_color,
+    title_sheets: choice.title_sheets,
   })
 }
 
-// A binder that can take the one-sided copies can take any.
-pub fn OrderSample.thickest(self) -> Sample { Sample { ..@base, one_sided: true } }
+// A binder that can take one-sided copies with title sheets can take any.
+pub fn OrderSample.thickest(self) -> Sample {
+  Sample { ..@base, one_sided: true, title_sheets: true }
+}
+
 pub fn OrderSample.bindery(self) -> Bindery { @thickest().bindery() }
 
 pub fn OrderSample.sets(self) -> CopySets {
@@ -191,5 +206,6 @@ pub fn OrderSample.sets(self) -> CopySets {
     spine: @choices[index].wording.typed,
     one_sided: @choices[index].one_sided,
     no_color: @choices[index].no_color,
+    title_sheets: @choices[index].title_sheets,
   })
 }
