@@ -118,6 +118,10 @@ fn find_thick_chapter(chapters: [Block], sizes: Thicknesses, limit: Thickness) -
   // the thinner of the two, if they're foldouts.
   var least_in_front: Thickness = 0
   for at, chapter in chapters {
+    invariant sizes.cover.units + least_in_front.units
+      == min(microns(sheets_in(chapters[..at]), sizes, false), microns([], sizes, true))
+    invariant every i in 0..at { not is_too_thick(chapters, i, sizes, limit.units) }
+
     paper = chapter.paper_thickness(sizes)
     if paper > limit - sizes.cover - least_in_front { return at }
     least_in_front = min(least_in_front + paper, sizes.title)
@@ -185,6 +189,9 @@ fn fill(chapters: [Block], sizes: Thicknesses, limit: Millimeters) -> List<Block
       breaks_at_chapters(volumes + [current]) and thickness <= limit
     }
 
+    // Once there's a second volume, each chapter has to fit behind a title sheet.
+    invariant volumes.is_empty() or microns(sheets_in(chapters[..at]), sizes, false) > limit.units
+    invariant every i, volume in volumes { microns(volume.sheets, sizes, i > 0) <= limit.units }
     invariant are_full(volumes, false, sizes, limit.units)
     invariant if volumes.size > 0 {
       has_no_room(
@@ -196,6 +203,7 @@ fn fill(chapters: [Block], sizes: Thicknesses, limit: Millimeters) -> List<Block
       )
     }
 
+    prove not is_too_thick(chapters, at, sizes, limit.units)
     added = chapter.paper_thickness(sizes)
     if thickness + added > limit {
       volumes.push(replace(edit current, Block { sheets: [] }))
