@@ -60,8 +60,10 @@ pub fn parse(text: Str) -> List<Page> fails PageListError {
 
   var pages = List<Page>()
   for index, line in lines.split(text) {
-    // The pages so far are those of the lines so far, and no others.
+    // There are as many pages so far as the lines so far list.
     invariant pages.size == page_count(all_lines[..index])
+
+    // They're the pages of those lines.
     invariant every i in 0..index { has_pages_of(all_lines[i], pages) }
 
     listed = parse_line(line, pages.size + 1) catch mistake {

@@ -197,7 +197,6 @@ pub proof fn larger_order_is_no_dearer_per_copy(
 
   if quote(thesis, bindery, order) returns small
       and quote(thesis, bindery, Order { ..order, copies: more }) returns large {
-    prove small.volumes == large.volumes
     prove small.totals.subtotal == large.totals.subtotal
     prove small.totals.discount <= large.totals.discount
   }

@@ -89,8 +89,10 @@ pub fn divide(sheets: [Sheet], sizes: Thicknesses) -> List<Block> fails ChapterT
   while low < high {
     invariant 0 <= low <= high <= sizes.max.units
 
-    // A limit of `high` is always enough, and none below `low` is.
+    // A limit of `high` is always enough.
     invariant is_division(best, sheets, sizes, high)
+
+    // No limit below `low` is.
     invariant low == 0 or needs_more_than(best.size, sheets, sizes, low - 1)
 
     middle = (low + high) / 2
