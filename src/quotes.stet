@@ -202,6 +202,27 @@ pub proof fn larger_order_is_no_dearer_per_copy(
   }
 }
 
+// Title sheets never add to what's paid for color, or move any of the thesis to another rate.
+pub proof fn title_sheets_add_only_black_sheets(thesis: [Page], bindery: Bindery, order: Order) {
+  claim if quote(thesis, bindery, Order { ..order, title_sheets: false }) returns plain
+      and quote(thesis, bindery, Order { ..order, title_sheets: true }) returns titled {
+    titled.charges[0].item is :black_sheet
+      and titled.charges[0].unit_price == plain.charges[0].unit_price
+      and titled.charges[0].quantity == plain.charges[0].quantity + titled.volumes.size - 1
+      and every i in 1..4 { titled.charges[i] == plain.charges[i] }
+  }
+
+  if quote(thesis, bindery, Order { ..order, title_sheets: false }) returns plain
+      and quote(thesis, bindery, Order { ..order, title_sheets: true }) returns titled {
+    prove sheets_of(titled) == sheets_of(plain)
+    prove title_sheets_in(plain.volumes) == 0
+    prove titled.volumes.size > 0
+    prove titled.volumes == [titled.volumes[0]] + titled.volumes[1..]
+    prove title_sheets_in(titled.volumes[1..]) == titled.volumes.size - 1
+    prove title_sheets_in(titled.volumes) == titled.volumes.size - 1
+  }
+}
+
 spec fn as_printed(thesis: [Page], order: Order) -> [Page] {
   if order.no_color { thesis.map(page => Page { ..page, is_color: false }) } else { thesis }
 }
