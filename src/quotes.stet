@@ -216,10 +216,8 @@ pub proof fn title_sheets_add_only_black_sheets(thesis: [Page], bindery: Bindery
       and quote(thesis, bindery, Order { ..order, title_sheets: true }) returns titled {
     prove sheets_of(titled) == sheets_of(plain)
     prove title_sheets_in(plain.volumes) == 0
-    prove titled.volumes.size > 0
     prove titled.volumes == [titled.volumes[0]] + titled.volumes[1..]
     prove title_sheets_in(titled.volumes[1..]) == titled.volumes.size - 1
-    prove title_sheets_in(titled.volumes) == titled.volumes.size - 1
   }
 }
 
