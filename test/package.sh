@@ -77,3 +77,26 @@ fn main() {
 END
 expect_printed '117.90 true
 Archive'
+
+# A caller can order title sheets, alone or in a set, and tell which volumes have one.
+cat > src/main.stet <<'END'
+import thesis/quotes { Order }
+import thesis/quotes/bindery
+import thesis/quotes/orders
+import thesis/quotes/pages
+import thesis/quotes/sets { CopySet }
+
+const price_list: [u8] = embed "bindery.json"
+
+fn main() {
+  thesis = pages.parse("1-200 color\n201-400 chapter color")
+  prices = bindery.parse(price_list.utf8_lossy())
+  alone = quotes.quote(thesis, prices, Order { paper: "cotton", cover: "cloth", title_sheets: true })
+  set = CopySet { name: "Mine", paper: "cotton", cover: "cloth", title_sheets: true }
+  for quoted in [alone, orders.quote(thesis, prices, [set]).sets[0].quote] {
+    Console.print("{quoted.volumes.map(volume => volume.has_title_sheet)} {quoted.totals.total}")
+  }
+}
+END
+expect_printed '[false, true] 296.30
+[false, true] 296.30'

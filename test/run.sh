@@ -52,6 +52,12 @@ expect_exit 0 quote
 expect_text out 'Volume 2000: pages 999501-1000000, 250 sheets'
 expect_text out '130,000.00'
 
+# Behind a title sheet there's room for only 249 of the thesis's sheets, so it takes more volumes.
+expect_exit 0 quote --title-sheets --sheets
+expect_text out '2009      1   title    blank'
+expect_text out '502,008 x 0.10'
+expect_text out '130,560.80'
+
 sed -i 's/"max_thickness_mm": 30/"max_thickness_mm": 10000/; s/"thickness_mm": 0.1,/"thickness_mm": 0.01,/' bindery.json
 expect_exit 0 quote --sheets
 expect_text out '500000  999999  1000000  chapter'
