@@ -34,9 +34,8 @@ None.
 - If one chapter alone is too thick, the quote is refused, and names that chapter's pages.
 - Pages before the first chapter stay together. They may be a volume of their own, even where a later
   break would also fit.
-- A title sheet is a sheet of the copy's paper, and is billed as one of its black-and-white sheets. It
-  counts in its volume's sheets, blank sides and thickness, but not in its range of pages. So ordering
-  title sheets can move a break, or take another volume.
+- A title sheet counts in its volume's sheets, blank sides and thickness, but not in its range of pages.
+  So ordering title sheets can move a break, or take another volume. A set's heading doesn't mention them.
 - A chapter that fits neither in the first volume nor behind a title sheet is refused as too thick. The
   thickness that's reported includes the title sheet, unless those pages open the thesis.
 - A spine is left bare if no wording is given. Otherwise each of several volumes gets "Vol. N" after

@@ -32,6 +32,9 @@ Total for 4 copies                    885.96
 Add `--one-sided` to print each page on the front of its own sheet, and `--no-color` to print color
 pages in black and white.
 
+Add `--title-sheets` to open each volume after the first with a title sheet. That's one sheet of the
+copy's paper with a blank back, and is billed with the black-and-white sheets.
+
 Add `--sheets` to see what's on each sheet. The exit code is 1 if the order can't be quoted, 2 for a
 mistake in a file or an option, and 3 if the quote couldn't be written. If it's piped to a program
 that stops reading, such as `head`, it ends quietly with 141.
@@ -54,7 +57,7 @@ range, `chapter` marks just the first page. `#` starts a comment, which ends wit
 
 **An order of unlike copies** ([example](example/order.json)) is a JSON list of 1 to 20 sets of like
 copies. Give it with `--order FILE`, in place of `--paper`, `--cover`, `--copies`, `--spine`,
-`--one-sided` and `--no-color`.
+`--one-sided`, `--no-color` and `--title-sheets`.
 
 | Field | What it holds |
 |-|-|
@@ -62,7 +65,7 @@ copies. Give it with `--order FILE`, in place of `--paper`, `--cover`, `--copies
 | `paper`, `cover` | Names in the price list |
 | `copies` (optional) | How many, 1 by default |
 | `spine` (optional) | The wording to letter |
-| `one_sided`, `no_color` (optional) | `true` or `false`, and false by default |
+| `one_sided`, `no_color`, `title_sheets` (optional) | `true` or `false`, and false by default |
 
 Each set is laid out and divided on its own, and printed with its bill for one copy. A closing table
 adds them up. All the copies count toward one discount, and `--rush` charges its flat fee once. If a
@@ -91,12 +94,15 @@ It fails with `NoPages`, `NotOffered` for a name that the bindery doesn't list, 
 or `TooLarge` for a price that overflows. For a layout with no prices, call `sheets.impose` and
 `volumes.divide`. To print a quote, pass it to `report.summary` with the order that it was made for.
 
-An `Order` may also say `one_sided` or `no_color`. For unlike copies, call
-`orders.quote(thesis, prices, copy_sets, rush)`, and print its answer with `report.order_summary`.
-Read the sets with `sets.parse`, or build each `CopySet` yourself. Built sets have the file's rules, and
-breaking one is a panic, so test a user's with `Name.of` and `CopySets.of`. The call fails with
-`SetRefused`, which has the set's name and the reason, or else with `NoPages`, `NotOffered` for the
-rush, or `TooLarge`.
+An `Order` may also say `one_sided`, `no_color` or `title_sheets`. A `Volume`'s `has_title_sheet` says
+whether it opens with one. Its `thickness` includes that sheet, but its `contents` has only the
+thesis's own. To leave room for title sheets in `volumes.divide`, set `title` in its `Thicknesses`.
+
+For unlike copies, call `orders.quote(thesis, prices, copy_sets, rush)`, and print its answer with
+`report.order_summary`. Read the sets with `sets.parse`, or build each `CopySet` yourself. Built sets
+have the file's rules, and breaking one is a panic, so test a user's with `Name.of` and `CopySets.of`.
+The call fails with `SetRefused`, which has the set's name and the reason, or else with `NoPages`,
+`NotOffered` for the rush, or `TooLarge`.
 
 ## What's proved, and what's tested
 **Proved of reading a page list:**
@@ -107,15 +113,21 @@ rush, or `TooLarge`.
 
 **Proved of every quote that the library returns:**
 - Every page that it was given appears once, in order, and without its color if none was ordered.
-- Chapters open on the right, and a foldout is alone on its sheet. A side is blank only for one of
-  those reasons, or because it ends the book, except that a one-sided copy has every back blank.
-- Volumes break only where a chapter starts, and none is thicker, with its cover, than the maximum.
+- Chapters open on the right, and a foldout is alone on its sheet. A side of the thesis's own sheets is
+  blank only for one of those reasons, or because it ends the book, except that a one-sided copy has
+  every back blank.
+- If title sheets are ordered, each volume after the first has one, and no other volume ever does.
+  That the report puts it at the front, with a blank back, is only tested.
+- Volumes break only where a chapter starts, and none is thicker, with its cover and any title sheet,
+  than the maximum.
 - No other division that the binder could take has fewer volumes, and none with as many has a thinner
   thickest volume.
 - The bill has a line for each of the four kinds of sheet, for covers and for lettering. Each has the
   number of those in a copy, the price list's price for one, and their product. A sheet's rate is the
   color one just when one of its sides has color, and a thesis or a copy with no color has no color
   charge. A paper's one-sided prices are used in a one-sided copy, and only there.
+- Each title sheet is billed once in a copy, with its black-and-white sheets and at their price. Ordering
+  title sheets leaves the lines for color sheets and for foldouts as they were.
 - The characters that are charged for are those counted on each volume's own spine. The spines are
   bare if the wording has no characters, and otherwise each of several ends in its volume's number.
   Counting a text's characters is only tested, and so is the rest of the spine's wording.
@@ -137,8 +149,10 @@ rush, or `TooLarge`.
   `TooLarge`, which is possible only if the order would cost over 92 quadrillion with no discount.
 - The reason given is true. `NoPages` means just that. `NotOffered` names something that was ordered
   and isn't offered, with the choices of that kind. `ChapterTooThick` has the pages and thickness of
-  a chapter, or the front matter, that's over the maximum.
-- `volumes.divide` refuses a book just when one chapter, or the front matter, is too thick by itself.
+  a chapter, or the front matter, that no volume has room for. That thickness is over the maximum, and
+  includes any title sheet that those pages would need.
+- `volumes.divide` refuses a book just when one chapter, or the front matter, fits neither in the first
+  volume, with all that comes before it, nor by itself in a later one, behind any title sheet.
 - Quoting always ends, and never panics outside the code that adds up thicknesses and spine
   characters. That code is only tested for panics, and its sums are checked for overflow at run time.
   The proofs don't cover running out of memory.
