@@ -105,6 +105,9 @@ The call fails with `SetRefused`, which has the set's name and the reason, or el
 `NotOffered` for the rush, or `TooLarge`.
 
 ## What's proved, and what's tested
+The proofs cover `pages.parse`, `quotes.quote` and `orders.quote`. They take the price list and the
+order as they're given, and don't cover running out of memory.
+
 **Proved of reading a page list:**
 - Every page that a line lists is returned, with that line's marks, and no other page is. They're
   numbered from 1, in order. A comment ends at the next line break, of whatever kind.
@@ -113,55 +116,61 @@ The call fails with `SetRefused`, which has the set's name and the reason, or el
 
 **Proved of every quote that the library returns:**
 - Every page that it was given appears once, in order, and without its color if none was ordered.
-- Chapters open on the right, and a foldout is alone on its sheet. A side of the thesis's own sheets is
-  blank only for one of those reasons, or because it ends the book, except that a one-sided copy has
-  every back blank.
+- Chapters open on the right, and a foldout is alone on its sheet.
+- A two-sided copy has a blank side only for a chapter, a foldout, a title sheet or the end of the
+  book. A one-sided copy has every back blank.
 - If title sheets are ordered, each volume after the first has one, and no other volume ever does.
   That the report puts it at the front, with a blank back, is only tested.
 - Volumes break only where a chapter starts, and none is thicker, with its cover and any title sheet,
   than the maximum.
-- No other division that the binder could take has fewer volumes, and none with as many has a thinner
-  thickest volume.
-- The bill has a line for each of the four kinds of sheet, for covers and for lettering. Each has the
-  number of those in a copy, the price list's price for one, and their product. A sheet's rate is the
-  color one just when one of its sides has color, and a thesis or a copy with no color has no color
-  charge. A paper's one-sided prices are used in a one-sided copy, and only there.
-- Each title sheet is billed once in a copy, with its black-and-white sheets and at their price. Ordering
-  title sheets leaves the lines for color sheets and for foldouts as they were.
-- The characters that are charged for are those counted on each volume's own spine. The spines are
-  bare if the wording has no characters, and otherwise each of several ends in its volume's number.
-  Counting a text's characters is only tested, and so is the rest of the spine's wording.
+- No other division between chapters fits in fewer volumes. None with as many volumes makes the
+  thickest one thinner.
+- The bill has lines for black and color sheets, black and color foldouts, covers and lettering. Each
+  has the number in one copy, the price list's price for one, and their product.
+- A sheet takes the color rate just when one of its sides has color, so a copy with no color has no
+  color charge. A paper's one-sided prices are used in a one-sided copy, and only there.
+- Each title sheet is billed once in a copy, as one of its black-and-white sheets. Title sheets never
+  change what's paid for color sheets or foldouts. But they take up room, so they can add a volume,
+  with its cover and lettering.
+- The lettering that's charged for is what's on each volume's own spine. With no wording the spines
+  are bare. Otherwise, if there are several volumes, each spine ends in its volume's number. Counting a
+  spine's characters is only tested, and so is that it has the wording that was ordered.
 - The total follows from those charges, the best discount reached and the rush that was ordered.
   The discount is never more than the price, and ordering more copies never makes a copy dearer.
 
-**Proved of every order of sets that the library quotes:**
-- Each set is quoted, in order, with the sheets, volumes, charges and subtotal that it would have alone.
-- Each gets the best discount that all the copies reach together, and the rush's percentage. The total
-  is the sets' lines plus one flat fee, and is never more than the sets would cost apart.
+**Proved of refusing like copies (`quotes.quote`):**
+- They're quoted if the thesis has a page, the bindery offers the paper, cover and any rush, and some
+  division between chapters is thin enough. Otherwise they're refused. The one exception is
+  `TooLarge`, which is possible only if they would cost over 92 quadrillion with no discount.
+- The reason given is true. `NoPages` means that the thesis is empty. `NotOffered` names something that
+  was ordered and isn't offered, and lists the choices.
+- `ChapterTooThick` gives the pages of a chapter, or of the front matter, that no volume has room for.
+  It also gives their thickness as a volume, with any title sheet, and that's over the maximum.
+- A book is too thick just when one such part fits neither in the first volume, after all that comes
+  before it, nor in a later volume of its own. That holds for `volumes.divide` too.
+- Quoting always ends. It never panics, apart from the code that adds up thicknesses and spine
+  characters, which is only tested for that.
 
-**Proved of refusing an order of sets:**
-- `NoPages` means just that. Otherwise `NotOffered` comes just when the rush isn't offered.
+**Proved of an order of sets (`orders.quote`):**
+- A quote has every set, in order, with the sheets, volumes, charges and subtotal that it would have
+  alone.
+- Each set gets the best discount that all the copies reach together, and the rush's percentage.
+- The total is the sets' lines plus one flat fee. It's never more than the sets would cost apart, with
+  the same rush.
+- An empty thesis is refused with `NoPages`, and otherwise a rush that isn't offered with `NotOffered`.
+  Neither is given for any other reason.
 - A set that's blamed is the first that can't be made, and the reason given is true of it.
 
-**Proved of a single quote's refusals:**
-- An order is quoted if the thesis has a page, the bindery offers its paper, cover and any rush, and
-  some division between chapters is thin enough. Any other order is refused. The one exception is
-  `TooLarge`, which is possible only if the order would cost over 92 quadrillion with no discount.
-- The reason given is true. `NoPages` means just that. `NotOffered` names something that was ordered
-  and isn't offered, with the choices of that kind. `ChapterTooThick` has the pages and thickness of
-  a chapter, or the front matter, that no volume has room for. That thickness is over the maximum, and
-  includes any title sheet that those pages would need.
-- `volumes.divide` refuses a book just when one chapter, or the front matter, fits neither in the first
-  volume, with all that comes before it, nor by itself in a later one, behind any title sheet.
-- Quoting always ends, and never panics outside the code that adds up thicknesses and spine
-  characters. That code is only tested for panics, and its sums are checked for overflow at run time.
-  The proofs don't cover running out of memory.
+**Checked at run time:** that prices, percentages, thicknesses and numbers of copies are in range. A
+file or an option that's out of range is refused. In a `Bindery` or an `Order` that you build yourself,
+such a value is a panic, so test a user's first, as with `Copies.of`.
 
-**Only tested,** since the proofs stop at `pages.parse`, `quotes.quote` and `orders.quote`:
-- When an order of sets is too large to add up.
-- That quoting an order of sets ends without a panic, and that leaving out color moves no page.
+**Only tested:**
+- That an order of sets gets a quote whenever each set can be made and the price isn't too large.
+  Nothing is proved about when `orders.quote` fails with `TooLarge`, or that it ends without a panic.
+- That leaving out color moves no page.
 - Reading the price list, the order and the command's options. On generated ones, the command has
-  to print the library's quote. The ranges of prices and thicknesses are checked at run time.
+  to print the library's quote.
 - The printed report and the `--sheets` plan. On generated orders, they're read back and compared with
   the quote, and the printed bill has to add up by itself.
 - Which characters are charged for, on every one in Unicode, and that a spine has all of its wording,
