@@ -38,3 +38,44 @@ and cloth. The questions that the owner has already settled aren't repeated.
 7. **Set names can look alike.** README.md says that they can't, but `Mine` is accepted beside `Mine`
    followed by a braille blank (U+2800), and beside one that ends in a Cyrillic e (U+0435). Each set is
    billed rightly. Is NOTES.md's narrower rule enough?
+
+## 2027-01-07, at ebdeef8 (where the review above didn't look)
+**No bug found.**
+
+### What was tried
+- 10,000 prices with exponents, trailing zeros or quotation marks, or near 2^53, 2^63 and 2^64, against
+  exact fractions. Each was read exactly or refused, and none was rounded.
+- 20,000 orders with random damage to one of the three files. None panicked, printed part of a quote,
+  accepted broken JSON or sent a control character to the terminal.
+- Every Unicode character that has a composed and a decomposed form. The two cost the same on a spine,
+  and count as the same set name. And no character shows differently in a set's heading and its row.
+- Options that are repeated, abbreviated, negated or missing their value, and output that's closed,
+  read-only or over a limit on its size.
+- A price list and sets saved with `json.encode` and read back, and `volumes.divide` with no sheets or
+  no thickness, from another project.
+- Other kinds of large input. 200,000 papers, 500,000 discount tiers, JSON nested a million deep, a
+  line of 3 million marks and a name with 400,000 accents each took at most 0.5 s. A million volumes
+  with `--sheets` took 5.5 s. The slowest was 20 one-sided sets of a million pages with `--sheets`,
+  which took 27 s and 2 GB, and printed 790 MB.
+
+### For the owner to decide
+These break no written rule, but could hurt a user. They use the example files unless they say
+otherwise, and are numbered on from the seven above.
+
+8. **A repeated option silently replaces the earlier one.** `--order example/order.json --order mine.json`,
+   where the second has one copy on bond and card, is quoted at 45.86, and the first file's six copies
+   are left out. `--spine "A. Roy" --spine "PhD 2027"` letters only "PhD 2027". The quote shows what was
+   priced, and many commands work this way, but a student may mean both. Should a repeat be a mistake?
+9. **The last volume can be a single sheet when it needn't be.** On cotton and cloth, `1-312`,
+   `313-468 chapter`, `469-624 chapter`, `625-626 chapter` is bound as 156, 156 and 1 sheets. Breaking at
+   page 469 would give 156, 78 and 79, for the same 207.90 and the same thickest volume. README.md
+   promises only that the thickest is as thin as it can be. Should the others be evened out too?
+10. **A cover that's too thick by itself is blamed on the thesis.** With `max_thickness_mm` at 4, bond
+    and the 5 mm cloth are refused with "pages 1-13 have no chapter break, and would make a volume
+    5.700 mm thick". That's true, but no chapter break would help. Should the message name the cover?
+11. **A paper's name has to be typed with the same kind of accent.** If the price list has `vergé` with
+    U+00E9, and the student gives it with U+0301, the refusal reads `the bindery has no paper named
+    "vergé" (it offers vergé)`. Set names and spines treat the two alike. Should the price list's names?
+12. **Discount tiers that contradict each other are accepted.** If 3 copies earn 50% by a slip for 5%,
+    then 6 copies get 50% too, and the 10% tier for 6 never applies. Two tiers for 3 copies, at 5% and
+    8%, give 8%. That's "the best one reached", but the bindery isn't warned. Should it be refused?
