@@ -612,6 +612,26 @@ test "--order is refused with --title-sheets" with scenarios {
   })
 }
 
+test "an option that's given twice exits with 2, even with the same value" with scenarios {
+  (command, repeated): (Text, Text) = each(
+    ("{with_order} --order mine.json", "--order"),
+    ("{card} --spine 'A. Roy' --spine 'PhD 2027'", "--spine"),
+    ("{card} --copies 2 --copies 2", "--copies"),
+    ("{card} --rush next-day --rush=3-day", "--rush"),
+    ("{card} --paper cotton", "--paper"),
+    ("{card} --cover card", "--cover"),
+    ("{card} --one-sided --one-sided", "--one-sided"),
+    ("{card} --no-color --sheets --no-color", "--no-color"),
+    ("{card} --title-sheets --title-sheets", "--title-sheets"),
+    ("--sheets {card} --sheets", "--sheets"),
+  )
+  with_tool(() => {
+    write_file("order.json", library_and_committee)
+    write_file("mine.json", "[{mine}]")
+    expect run_command(command) == failure(2, "{repeated} was given twice (see --help)")
+  })
+}
+
 test "paper and cover are required without --order" with scenarios {
   (given, missing) = each(("", "--paper"), ("--cover card", "--paper"), ("--paper bond", "--cover"))
   with_tool(() => {
