@@ -632,6 +632,32 @@ test "an option that's given twice exits with 2, even with the same value" with 
   })
 }
 
+test "each option that the help lists is refused the second time" with scenarios {
+  with_tool(() => {
+    write_file("1", "[{mine}]")
+    help = run_command("--help").stdout
+    listed = help.lines().filter(line => line.starts_with("  --"))
+    expect listed.size >= 10
+    for line in listed {
+      // The help has an option's name, then a word for any value, and then two spaces.
+      (name, value) = line.trim().cut_text("  ").0.cut(' ')
+      option = if value is none { "{name}" } else { "{name}=1" }
+      others = if name == "--order" { "thesis.txt bindery.json" } else { "{card}" }
+      expect run_command("{option} {others} {option}")
+        == failure(2, "{name} was given twice (see --help)")
+    }
+  })
+}
+
+test "a value or a file's name isn't taken for a repeated option" with scenarios {
+  with_tool(() => {
+    write_file("--cover", example_thesis)
+    expect run_command("{card} --spine=--paper").stdout.contains("  Spine: --paper\n")
+    expect run_command("{card} --spine card").stdout.contains("  Spine: card\n")
+    expect run_command("--paper bond --cover card -- --cover bindery.json") == run_command(card)
+  })
+}
+
 test "paper and cover are required without --order" with scenarios {
   (given, missing) = each(("", "--paper"), ("--cover card", "--paper"), ("--paper bond", "--cover"))
   with_tool(() => {
