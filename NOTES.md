@@ -61,6 +61,7 @@ None.
 - Prices and percentages have at most two decimal places, and thicknesses three. More are refused and
   not rounded. There's no currency sign or tax.
 - The pages that a caller builds are bound in the order given, and their numbers aren't checked.
+- `--help` prints the help even if it, or another option, is given twice.
 - All the files and the spine's wording have to be UTF-8, and are refused if they aren't.
 - An unknown field in the price list or the order is refused, and so is `one_sided` on the foldout.
 - A page list has at most 1,000,000 pages, so that a mistyped range can't use up the memory. A

@@ -37,7 +37,8 @@ copy's paper with a blank back, and is billed with the black-and-white sheets.
 
 Add `--sheets` to see what's on each sheet. The exit code is 1 if the order can't be quoted, 2 for a
 mistake in a file or an option, and 3 if the quote couldn't be written. If it's piped to a program
-that stops reading, such as `head`, it ends quietly with 141.
+that stops reading, such as `head`, it ends quietly with 141. Giving an option twice is a mistake,
+even with the same value.
 
 **The page list** ([example](example/thesis.txt)) has a page or a range on each line, followed by any
 of `chapter`, `color` and `foldout`. It lists every page from 1 on, by its position in the PDF. On a

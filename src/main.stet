@@ -49,6 +49,22 @@ Options is cli.Cli {
 
 type Failure = refused(Text) | bad_input(Text) | lost_output(Text)
 
+// `cli.read`'s `reject_repeats` would let a flag be repeated. Once it has accepted the arguments,
+// each that starts with two dashes is an option, up to a `--` by itself.
+fn read_options() -> Options {
+  options = cli.read<Options>("thesis-quote")
+  var given = Set<Text>()
+  for argument in Env.args() {
+    if argument == "--" { break }
+    (name, _) = argument.cut('=')
+    if name.starts_with("--") and not given.add(name) {
+      fail cli.invalid("thesis-quote", "{system.unquoted_line(name)} was given twice")
+    }
+  }
+
+  options
+}
+
 fn read_file(file: cli.File) -> Text {
   io.read_text(file.path()) catch e { fail Failure.bad_input(e.unquoted()) }
 }
@@ -122,7 +138,7 @@ fn report_error(exit_code: u8, message: Str) -> u8 {
 }
 
 fn main() -> u8 {
-  options = cli.read<Options>("thesis-quote") catch e { return cli.report(e) }
+  options = read_options() catch e { return cli.report(e) }
   run(options) catch failure {
     return match failure {
       :refused(message) => report_error(1, message)
