@@ -284,6 +284,22 @@ test "a wording that's typed in Latin-1 or Shift JIS exits with 2" with scenario
   })
 }
 
+test "a spine is printed just as it is without its direction marks" with scenarios {
+  with_tool(() => {
+    pasted = run_command("{card} --spine 'כהן\u{200f} 2027'")
+    expect pasted == run_command("{card} --spine 'כהן 2027'")
+    expect pasted.stdout.contains(" 7 x 0.35 ") and pasted.stdout.ends_with(" 48.31\n")
+    expect run_command("{card} --spine 'Roy \u{200f} 2027'").stdout.contains("Spine: Roy 2027\n")
+    expect run_command("{card} --spine 'a\u{7}b'").stdout.contains("Spine: a\u{fffd}b\n")
+  })
+}
+
+test "a direction mark between a letter and its accent adds nothing to the price" with scenarios {
+  with_tool(() => {
+    expect run_command("{card} --spine 'Zoe\u{200e}\u{308}'").stdout.contains(" 3 x 0.35 ")
+  })
+}
+
 test "an order that the bindery can't make exits with 1" with scenarios {
   with_tool(() => {
     expect run_command(cloth.replace("bond", "silk"))
@@ -581,6 +597,18 @@ test "a mistake in the order exits with 2" with scenarios {
   with_tool(() => {
     write_file("order.json", order)
     expect run_command(with_order) == failure(2, "order.json: {reason}")
+  })
+}
+
+test "a set's name is the same name without its direction marks" with scenarios {
+  marked = mine.replace("Mine", "Mine\u{200f}")
+  with_tool(() => {
+    write_file("order.json", "[{mine}, {marked}]")
+    expect run_command(with_order) == failure(2, "order.json: two sets have the same name")
+
+    write_file("order.json", "[{marked}]")
+    printed = run_command(with_order).stdout
+    expect printed.starts_with("Mine: 1 copy, ") and printed.contains("\n\nMine  ")
   })
 }
 
