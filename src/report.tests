@@ -4,6 +4,7 @@ import ./orders
 import ./pages { Page }
 import ./quotes
 import ./samples { OrderSample, Sample }
+import ./sets
 
 fn quote_for(sample: Sample) -> Quote {
   quotes.quote(sample.thesis(), sample.bindery(), sample.order())
@@ -236,4 +237,70 @@ test "a set's name, paper and cover can't break a line or reach the terminal" (s
   text = order_summary(orders.quote(sample.thesis(), prices, [set]))
   expect text.starts_with("My copy\u{fffd}[2J: 1 copy, a\u{fffd}b, c\u{fffd}, two-sided\n")
   expect text.contains("\n\nMy copy\u{fffd}[2J  ") and not text.contains("\u{1b}")
+}
+
+// Each of these is shown or counted differently according to what's next to it.
+table Piece | text: Str {
+  letter    | "e"
+  hebrew    | "כ"
+  accent    | "\u{301}"
+  space     | " "
+  control   | "\u{7}"
+  flag_half | "\u{1f1ee}"
+  emoji     | "\u{1f469}"
+  joiner    | "\u{200d}"
+}
+
+const direction_marks = "\u{61c}\u{200e}\u{200f}\u{202a}\u{202b}\u{202c}\u{202d}\u{202e}"
+  + "\u{2066}\u{2067}\u{2068}\u{2069}"
+
+type MarkIndex = Int where 0 <= it < 12
+type Keystroke = piece(Piece) | mark(MarkIndex)
+
+// Returns the text with its direction marks, and without them.
+fn marked_and_plain(typed: [Keystroke]) -> (Text, Text) {
+  var marked = "", plain = ""
+  for keystroke in typed {
+    match keystroke {
+      :piece(piece) => {
+        marked.add(piece.text)
+        plain.add(piece.text)
+      }
+      :mark(index) => marked.push_char(direction_marks.char_list()[index])
+    }
+  }
+
+  (marked, plain)
+}
+
+fn printed_with_spine(sample: Sample, spine: Str) -> Text {
+  order = Order { ..sample.order(), spine }
+  summary(quotes.quote(sample.thesis(), sample.bindery(), order), order)
+}
+
+test "direction marks anywhere in a spine change nothing that's printed or paid" (
+  sample: Sample,
+  typed: List<Keystroke>,
+) {
+  (marked, plain) = marked_and_plain(typed)
+  expect printed_with_spine(sample, marked) == printed_with_spine(sample, plain)
+}
+
+// Returns the report on a set of this name, or the refusal, or none if the name is blank.
+fn printed_with_name(sample: Sample, name: Str, paper: Str) -> Text? {
+  set = CopySet { name: try sets.Name.of(name), paper, cover: "cloth" }
+  order_summary(orders.quote(sample.thesis(), sample.bindery(), [set])) catch e { "{e}" }
+}
+
+test "direction marks anywhere in a set's name change nothing, and don't make it another name" (
+  sample: Sample,
+  typed: List<Keystroke>,
+) {
+  (marked, plain) = marked_and_plain(typed)
+  for paper in ["bond", "silk"] {
+    expect printed_with_name(sample, marked, paper) == printed_with_name(sample, plain, paper)
+  }
+
+  pair = [marked, plain].map(name => CopySet { name: "{name}.", paper: "bond", cover: "cloth" })
+  expect sets.CopySets.of(pair) is none
 }
