@@ -19,6 +19,7 @@ None.
 10. When I order title sheets, each volume after the first has exactly one, at its front. No other
     volume ever has one.
 11. I pay for each title sheet once per copy, and never at a color rate.
+12. Whether I paste a direction mark into a spine never changes my price or whether I'm quoted.
 
 ## Other rules that a user would notice
 - A line of the page list, and so a comment, ends at any of Unicode's line breaks: LF, CR LF, a bare CR,
@@ -42,7 +43,9 @@ None.
   the wording, and that's charged for too.
 - A spine has no limit on its lettering.
 - Each run of spaces or line breaks in the wording is lettered as one space, and none at either end.
-  The report shows a control character or a direction mark in it as U+FFFD, though it's free.
+  The report shows a control character in it as U+FFFD, though it's free.
+- Direction marks (U+061C, U+200E, U+200F, U+202A to U+202E, and U+2066 to U+2069) are left out of the
+  wording before anything else is done with it, so a volume's spine never has one.
 - A character is what a person sees as one, so an accent isn't extra. Spaces, the braille blank,
   control characters and those that Unicode marks as invisible are free. Any other is charged for,
   even one that's for private use or that Unicode hasn't assigned yet.

@@ -18,13 +18,30 @@ pub fn spine_for(wording: Str, number: Int, count: Int) -> Text {
   if count == 1 { title } else { "{title} Vol. {number}" }
 }
 
-// Returns the wording with one space between its words, and none at either end.
-pub fn on_one_line(wording: Str) -> Text { unicode.words(wording).join(" ") }
+// Returns the wording with no direction marks, one space between its words, and none at either end.
+pub fn on_one_line(wording: Str) -> Text {
+  unicode.words(without_direction_marks(wording)).join(" ")
+}
 
 // Counts the characters that a person would see, so that a letter with an accent is one, however
 // it was typed, and a space is none.
 pub fn count_characters(spine: Str) -> Size {
-  unicode.graphemes(spine).filter(character => character.char_list().any(leaves_a_mark)).size
+  // A direction mark would part a letter from its accent.
+  stamped = without_direction_marks(spine)
+  unicode.graphemes(stamped).filter(character => character.char_list().any(leaves_a_mark)).size
+}
+
+fn without_direction_marks(text: Str) -> Text {
+  var kept = ""
+  for c in text.chars {
+    if not is_direction_mark(c) { kept.push_char(c) }
+  }
+
+  kept
+}
+
+fn is_direction_mark(c: Char) -> Bool {
+  c is '\u{61c}' | '\u{200e}' | '\u{200f}' | '\u{202a}'..='\u{202e}' | '\u{2066}'..='\u{2069}'
 }
 
 // A character is taken to show unless it's known not to. The bindery's font may have one that's
@@ -79,6 +96,17 @@ test "every character is lettered and counted, unless it's invisible" {
   expect (wrong.size, wrong.first()) == (0, none)
 }
 
+test "only the twelve direction marks are left out of a wording" {
+  var left_out = List<Int>()
+  for code in 0..=0x10ffff {
+    if on_one_line("a{Char.of(u32(code)) else continue}b") == "ab" { left_out.push(code) }
+  }
+
+  expect left_out == [
+    0x61c, 0x200e, 0x200f, 0x202a, 0x202b, 0x202c, 0x202d, 0x202e, 0x2066, 0x2067, 0x2068, 0x2069,
+  ]
+}
+
 type VolumeNumber = Int where 1 <= it <= 200
 
 fn without_spaces(text: Str) -> List<Char> { text.char_list().filter(c => not c.is_space()) }
@@ -88,7 +116,7 @@ test "any wording is lettered in full, with one space between its words" (
   number: VolumeNumber,
   is_only_volume: Bool,
 ) {
-  wording = parts.join(" ") + "."
+  wording = without_direction_marks(parts.join(" ")) + "."
   suffix = if is_only_volume { "" } else { " Vol. {number}" }
   spine = if is_only_volume { spine_for(wording, 1, 1) } else { spine_for(wording, number, 200) }
   expect without_spaces(spine) == without_spaces(wording + suffix)

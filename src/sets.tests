@@ -70,7 +70,8 @@ test "two names that are shown alike are refused, wherever they are" {
     ("Mine", "Mine"),
     ("Mine", " Mine "),
     ("My copy", `My\n\u00a0copy`),
-    (`A\u0001`, `A\u202e`),
+    (`A\u0001`, `A\u0002`),
+    ("A", `A\u202e`),
     ("Mine", `Mi\u200bne \u200b`),
     (`Zo\u00eb`, `Zoe\u0308`),
   )
