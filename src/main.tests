@@ -612,6 +612,37 @@ test "a set's name is the same name without its direction marks" with scenarios 
   })
 }
 
+const composed = "verg\u{e9}"
+const decomposed = "verge\u{301}"
+
+// The example price list, with more papers that are just like cotton.
+fn with_papers(names: [Str]) -> List<u8> {
+  added = names.map(name => "\"{name}\": " + `{"thickness_mm": 0.16, "black": 0.3, "color": 1.1}, `)
+  example_bindery.replace(`"cotton"`, added.join("") + `"cotton"`)
+}
+
+test "a paper is found however its accent was typed, but not with a capital" with scenarios {
+  (listed, typed) = each((composed, decomposed), (decomposed, composed))
+  with_tool(() => {
+    write_file("bindery.json", with_papers([listed]))
+    write_file("order.json", "[{mine.replace("cotton", typed)}]")
+    expect run_command(cotton.replace("cotton", typed)).stdout.ends_with(" 147.20\n")
+    expect run_command(with_order).stdout.ends_with(" 147.20\n")
+    expect run_command(cotton.replace("cotton", "Verg\u{e9}")) == failure(
+      1,
+      "the bindery has no paper named \"Verg\u{e9}\" (it offers bond, {listed}, cotton)",
+    )
+  })
+}
+
+test "a price list with both spellings of a paper exits with 2" with scenarios {
+  with_tool(() => {
+    write_file("bindery.json", with_papers([composed, decomposed]))
+    expect run_command(cotton)
+      == failure(2, "bindery.json: papers: two names differ only in how an accent was typed")
+  })
+}
+
 test "an order that's missing, or isn't UTF-8, exits with 2" with scenarios {
   with_tool(() => {
     expect run_command(with_order) == failure(2, "order.json: no such file or folder")

@@ -104,6 +104,12 @@ test "the space between two words of braille is free" {
   expect quantity_of(quote_for("1", Order { ..cloth, spine: "⠁\u{2800}⠗⠕⠽" }), :lettering) == 4
 }
 
+// The arrow joins the emoji as one character only if it's typed apart from its stroke.
+test "a spine costs the same whether a sign's stroke is typed with it or after it" {
+  expect quote_for("1", Order { ..cloth, spine: "\u{21ae}\u{200d}\u{1f469}" }).totals
+    == quote_for("1", Order { ..cloth, spine: "\u{2194}\u{338}\u{200d}\u{1f469}" }).totals
+}
+
 test "an order that can't be made is refused" {
   expect quote_for("", cloth) fails NoPages {}
   expect quote_for("1", Order { ..cloth, paper: "silk" }) fails NotOffered { kind: "paper", .. }
