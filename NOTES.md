@@ -19,7 +19,8 @@ None.
 10. When I order title sheets, each volume after the first has exactly one, at its front. No other
     volume ever has one.
 11. I pay for each title sheet once per copy, and never at a color rate.
-12. Whether I paste a direction mark into a spine never changes my price or whether I'm quoted.
+12. How I type an accent, or whether I paste a direction mark into a spine, never changes my price or
+    whether I'm quoted.
 
 ## Other rules that a user would notice
 - A line of the page list, and so a comment, ends at any of Unicode's line breaks: LF, CR LF, a bare CR,
@@ -52,6 +53,7 @@ None.
 - The discount covers a copy's whole price, and the rush percentage is taken after it. Each is rounded
   to the cent on one copy, with half a cent rounded up. A flat rush fee isn't discounted.
 - A quote doesn't say when more copies would cost less in total.
+- A set's heading, and a refusal, show the name of a paper or a cover as it was typed in the order.
 - A rush service with neither a percentage nor a fee is free.
 - An order has 1 to 20 sets of like copies. The discount tier goes by all their copies together, and
   applies to every set. A rush adds its percentage to every copy, and its flat fee once.

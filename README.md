@@ -56,6 +56,9 @@ range, `chapter` marks just the first page. `#` starts a comment, which ends wit
 | `discounts` (optional) | Tiers, each with `min_copies` and `percent`. The best one reached applies |
 | `rush` (optional) | By name, a `percent` added to each copy, a flat `per_order` fee, or both |
 
+The name of a paper, a cover or a rush service matches however its accents were typed, but capitals
+count. Two names of one kind that differ only in how an accent was typed are a mistake.
+
 **An order of unlike copies** ([example](example/order.json)) is a JSON list of 1 to 20 sets of like
 copies. Give it with `--order FILE`, in place of `--paper`, `--cover`, `--copies`, `--spine`,
 `--one-sided`, `--no-color` and `--title-sheets`.
@@ -162,9 +165,10 @@ order as they're given, and don't cover running out of memory.
   Neither is given for any other reason.
 - A set that's blamed is the first that can't be made, and the reason given is true of it.
 
-**Checked at run time:** that prices, percentages, thicknesses and numbers of copies are in range. A
-file or an option that's out of range is refused. In a `Bindery` or an `Order` that you build yourself,
-such a value is a panic, so test a user's first, as with `Copies.of`.
+**Checked at run time:** that prices, percentages, thicknesses and numbers of copies are in range, and
+that the price list has no name in two spellings. A file or an option that breaks such a rule is
+refused. In a `Bindery` or an `Order` that you build yourself, it's a panic, so test a user's values
+first, as with `Copies.of` and `Offers.of`.
 
 **Only tested:**
 - That an order of sets gets a quote whenever each set can be made and the price isn't too large.

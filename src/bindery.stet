@@ -3,6 +3,7 @@
 pub module
 
 import json { Json }
+import unicode
 import ./money { Percent, Price }
 import ./volumes { Thickness }
 
@@ -41,14 +42,22 @@ pub data Discount { min_copies: Copies, percent: DiscountPercent }
 // A faster service, which adds a percentage to each copy, a flat fee to the order, or both.
 pub data Rush { percent: Percent = 0, per_order: Price = 0 }
 
+// The papers, the covers or the rush services, by name.
+pub type Offers<T> = Map<Text, T>
+  where have_distinct_names(it), "two names differ only in how an accent was typed"
+
+fn have_distinct_names<T>(offers: Map<Text, T>) -> Bool {
+  Set.of(offers.map((name, _) => unicode.nfc(name))).size == offers.size
+}
+
 pub data Bindery {
   max_thickness_mm: Thickness,
-  papers: Map<Text, Paper>,
+  papers: Offers<Paper>,
   foldout: FoldoutPaper,  // Its thickness is measured folded.
-  covers: Map<Text, Cover>,
+  covers: Offers<Cover>,
   lettering_per_character: Price,
   discounts: List<Discount> = [],
-  rush: Map<Text, Rush> = Map(),
+  rush: Offers<Rush> = Map(),
 }
 
 pub Bindery is Json
@@ -66,14 +75,25 @@ pub NotOffered is Shown {
   }
 }
 
-pub fn Bindery.paper(self, name: Str) -> Paper fails NotOffered {
-  @papers.get(name) else fail NotOffered { kind: "paper", name, offered: @papers.keys() }
-}
-
-pub fn Bindery.cover(self, name: Str) -> Cover fails NotOffered {
-  @covers.get(name) else fail NotOffered { kind: "cover", name, offered: @covers.keys() }
-}
+pub fn Bindery.paper(self, name: Str) -> Paper fails NotOffered { look_up(@papers, "paper", name) }
+pub fn Bindery.cover(self, name: Str) -> Cover fails NotOffered { look_up(@covers, "cover", name) }
 
 pub fn Bindery.rush_service(self, name: Str) -> Rush fails NotOffered {
-  @rush.get(name) else fail NotOffered { kind: "rush service", name, offered: @rush.keys() }
+  look_up(@rush, "rush service", name)
+}
+
+// A name matches however its accents were typed. Capitals count.
+fn look_up<T: Copy>(offers: Map<Text, T>, kind: Str, name: Str) -> T fails NotOffered {
+  wanted = unicode.nfc(name)
+  for listed, offer in offers {
+    if unicode.nfc(listed) == wanted { return offer }
+  }
+
+  fail NotOffered { kind, name, offered: offers.keys() }
+}
+
+// What's offered under any spelling of the name that Unicode counts as the same.
+pub spec fn named<T: Copy>(offers: Map<Text, T>, name: Str) -> T? {
+  offers.entry_list()
+    .first_where(entry => unicode.nfc_spec(entry.key) == unicode.nfc_spec(name))?.value
 }

@@ -26,8 +26,9 @@ pub fn on_one_line(wording: Str) -> Text {
 // Counts the characters that a person would see, so that a letter with an accent is one, however
 // it was typed, and a space is none.
 pub fn count_characters(spine: Str) -> Size {
-  // A direction mark would part a letter from its accent.
-  stamped = without_direction_marks(spine)
+  // A direction mark would part a letter from its accent, and a few signs join an emoji in only one
+  // of their spellings.
+  stamped = unicode.nfc(without_direction_marks(spine))
   unicode.graphemes(stamped).filter(character => character.char_list().any(leaves_a_mark)).size
 }
 

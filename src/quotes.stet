@@ -2,7 +2,7 @@
 
 pub module
 
-import ./bindery { Bindery, Copies, NotOffered, Paper, Rush }
+import ./bindery { Bindery, Copies, NotOffered, Paper, Rush, named }
 import ./charges {
   Charge, bills_for, cents_in, has_no_color_charge, itemizes_printing, printing_cents,
 }
@@ -230,11 +230,11 @@ spec fn sheets_of(quoted: Quote) -> [Sheet] { sheets_in(blocks_of(quoted)) }
 spec fn title_sheets_in(bound: [Volume]) -> Int { bound.count(volume => volume.has_title_sheet) }
 
 pub spec fn sizes_for(bindery: Bindery, order: Order) -> Thicknesses? {
-  paper = try bindery.papers.get(order.paper)
+  paper = try named(bindery.papers, order.paper)
   Thicknesses {
     sheet: paper.thickness_mm,
     foldout: bindery.foldout.thickness_mm,
-    cover: (try bindery.covers.get(order.cover)).thickness_mm,
+    cover: (try named(bindery.covers, order.cover)).thickness_mm,
     max: bindery.max_thickness_mm,
     title: if order.title_sheets { paper.thickness_mm } else { 0 },
   }
@@ -242,7 +242,7 @@ pub spec fn sizes_for(bindery: Bindery, order: Order) -> Thicknesses? {
 
 // A paper's one-sided prices replace its usual ones in a one-sided copy, and only there.
 spec fn priced_paper_for(bindery: Bindery, order: Order) -> Paper? {
-  paper = try bindery.papers.get(order.paper)
+  paper = try named(bindery.papers, order.paper)
   if order.one_sided and paper.one_sided is some(prices) {
     Paper { ..paper, black: prices.black, color: prices.color }
   } else {
@@ -252,7 +252,7 @@ spec fn priced_paper_for(bindery: Bindery, order: Order) -> Paper? {
 
 pub spec fn rush_for(bindery: Bindery, rush: Text?) -> Rush? {
   name = rush else return Rush { percent: 0, per_order: 0 }
-  bindery.rush.get(name)
+  named(bindery.rush, name)
 }
 
 // There's something to bind, the bindery offers what's ordered, and some division is thin enough.
@@ -267,12 +267,14 @@ pub spec fn can_make(book: [Sheet], bindery: Bindery, order: Order) -> Bool {
 pub spec fn is_not_offered(refusal: NotOffered, bindery: Bindery, order: Order) -> Bool {
   NotOffered { kind, name, offered } = refusal
   match kind {
-    "paper" =>
-      name == order.paper and not bindery.papers.has(name) and offered == bindery.papers.keys()
-    "cover" =>
-      name == order.cover and not bindery.covers.has(name) and offered == bindery.covers.keys()
+    "paper" => name == order.paper
+      and named(bindery.papers, name) is none
+      and offered == bindery.papers.keys()
+    "cover" => name == order.cover
+      and named(bindery.covers, name) is none
+      and offered == bindery.covers.keys()
     "rush service" =>
-      name == order.rush and not bindery.rush.has(name) and offered == bindery.rush.keys()
+      name == order.rush and named(bindery.rush, name) is none and offered == bindery.rush.keys()
     else => false
   }
 }
@@ -285,8 +287,8 @@ spec fn is_too_dear(bound: [Volume], bindery: Bindery, order: Order) -> Bool {
 
 // The stated thickness is what the price list's own figures add up to, and is within its maximum.
 spec fn is_bindable(volume: Volume, bindery: Bindery, order: Order) -> Bool {
-  paper = bindery.papers.get(order.paper) else return false
-  cover = bindery.covers.get(order.cover) else return false
+  paper = named(bindery.papers, order.paper) else return false
+  cover = named(bindery.covers, order.cover) else return false
   leaves = volume.contents.sheets.sum(sheet => {
     if sheet.front.is_foldout {
       bindery.foldout.thickness_mm.units
@@ -308,7 +310,7 @@ spec fn applies_discount_and_rush(amounts: Totals, bindery: Bindery, order: Orde
 // What one copy of these volumes costs, before any discount or rush.
 spec fn cents_for(bound: [Volume], bindery: Bindery, order: Order) -> Int? {
   paper = try priced_paper_for(bindery, order)
-  cover = try bindery.covers.get(order.cover)
+  cover = try named(bindery.covers, order.cover)
   printing_cents(sheets_in(bound.map(volume => volume.contents)), paper, bindery.foldout)
     + title_sheets_in(bound) * paper.black.units
     + bound.size * cover.price.units
@@ -317,7 +319,7 @@ spec fn cents_for(bound: [Volume], bindery: Bindery, order: Order) -> Int? {
 
 spec fn itemizes_contents(quoted: Quote, bindery: Bindery, order: Order) -> Bool {
   paper = priced_paper_for(bindery, order) else return false
-  cover = bindery.covers.get(order.cover) else return false
+  cover = named(bindery.covers, order.cover) else return false
   lines = quoted.charges
   characters = quoted.volumes.sum(volume => volume.characters)
   titles = title_sheets_in(quoted.volumes)
