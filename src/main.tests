@@ -6,6 +6,7 @@ import ./samples { Cents, OrderSample, Sample, Stock }
 
 const example_thesis: [u8] = embed "../example/thesis.txt"
 const example_bindery: [u8] = embed "../example/bindery.json"
+const example_order: [u8] = embed "../example/order.json"
 const cloth = "thesis.txt bindery.json --paper bond --cover cloth"
 const card = "thesis.txt bindery.json --paper bond --cover card"
 const cotton = "thesis.txt bindery.json --paper cotton --cover cloth"
@@ -308,6 +309,51 @@ test "an order that the bindery can't make exits with 1" with scenarios {
     expect run_command(cloth) == failure(
       1,
       "pages 1-501 have no chapter break, and would make a volume 30.100 mm thick, but the binder's maximum is 30.000 mm",
+    )
+  })
+}
+
+fn with_maximum(millimeters: Str) -> List<u8> {
+  example_bindery.replace(": 30,", ": {millimeters},")
+}
+
+const no_room = "the cover is 5.000 mm thick, and leaves no room for pages: the binder's maximum is"
+
+test "a cover as thick as the maximum is blamed, and a thinner one isn't" with scenarios {
+  (maximum, message): (Text, Text) = each(
+    ("4", "{no_room} 4.000 mm"),
+    ("5", "{no_room} 5.000 mm"),
+    (
+      "5.5",
+      "pages 1-13 have no chapter break, and would make a volume 5.700 mm thick, but the binder's maximum is 5.500 mm",
+    ),
+  )
+  with_tool(() => {
+    write_file("bindery.json", with_maximum(maximum))
+    expect run_command(cloth) == failure(1, message)
+  })
+}
+
+test "a set whose cover leaves no room is named before the cover is blamed" with scenarios {
+  with_tool(() => {
+    write_file("bindery.json", with_maximum("4"))
+    write_file("order.json", example_order)
+    expect run_command(with_order) == failure(1, "Archive: {no_room} 4.000 mm")
+  })
+}
+
+test "a refusal mentions a title sheet just when its thickness includes one" with scenarios {
+  with_tool(() => {
+    write_file("thesis.txt", "1-312\n313-624 chapter")
+    expect run_command("{cotton} --title-sheets") == failure(
+      1,
+      "pages 313-624 have no chapter break, and would make a volume 30.120 mm thick with its 0.160 mm title sheet, but the binder's maximum is 30.000 mm",
+    )
+
+    write_file("thesis.txt", "1-314\n315-320 chapter")
+    expect run_command("{cotton} --title-sheets") == failure(
+      1,
+      "pages 1-314 have no chapter break, and would make a volume 30.120 mm thick, but the binder's maximum is 30.000 mm",
     )
   })
 }
