@@ -194,6 +194,49 @@ test "a chapter that just fits is quoted, and one that's a micron too thick is r
   expect quote(sample.thesis(), prices, sample.order()) fails ChapterTooThick { .. }
 }
 
+fn in_mm(microns: Int) -> Text { "{microns / 1000}.{(microns % 1000).zero_pad(3)} mm" }
+
+// Returns what the student should be told if the binder's maximum is too low for the sample.
+fn refusal_for(sample: Sample, maximum: Int) -> Text {
+  limit = "the binder's maximum is {in_mm(maximum)}"
+  cover = sample.cover_microns
+  if cover >= maximum {
+    return "the cover is {in_mm(cover)} thick, and leaves no room for pages: {limit}"
+  }
+
+  chapters = sample.chapter_microns()
+  for at, paper in chapters {
+    title = if at > 0 { sample.title_microns() } else { 0 }
+    if cover + chapters[..at].sum() + paper > maximum and cover + title + paper > maximum {
+      before = sample.chapters[..at].sum(chapter => chapter.size)
+      sheet = if title > 0 { " with its {in_mm(title)} title sheet" } else { "" }
+      return "pages {before + 1}-{before + sample.chapters[at].size} have no chapter break, and "
+        + "would make a volume {in_mm(cover + title + paper)} thick{sheet}, but {limit}"
+    }
+  }
+
+  panic("the sample fits")
+}
+
+test "a book that's too thick is refused for what the student would have to change" (
+  sample: Sample,
+) {
+  cover = sample.cover_microns
+  needed = Sample { ..sample, spare: 0 }.max_microns()
+  for maximum in [
+    0,
+    cover / 2,
+    cover,
+    min(cover + 1, needed - 1),
+    (cover + needed) / 2,
+    needed - 1,
+  ] {
+    prices = Bindery { ..sample.bindery(), max_thickness_mm: Millimeters.units(maximum) }
+    message = "{quote(sample.thesis(), prices, sample.order()).totals.total}" catch e { "{e}" }
+    expect message == refusal_for(sample, maximum)
+  }
+}
+
 test "any pages and prices give a quote or a refusal, without a panic" (
   thesis: List<Page>,
   prices: Bindery,

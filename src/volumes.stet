@@ -278,13 +278,15 @@ spec fn has_thick_chapter(chapters: [Block], sizes: Thicknesses, limit: Int) -> 
   any at in 0..chapters.size { is_too_thick(chapters, at, sizes, limit) }
 }
 
-// The refusal gives the pages and the thickness of a chapter that no volume has room for.
+// The refusal gives the pages and the thickness of a chapter that no volume has room for, though
+// the cover leaves some.
 pub spec fn names_thick_chapter(
   refusal: ChapterTooThick,
   sheets: [Sheet],
   sizes: Thicknesses,
 ) -> Bool {
-  refusal.max == sizes.max
+  sizes.cover < sizes.max
+    and refusal.max == sizes.max
     and refusal.thickness > sizes.max
     and any at, chapter in split_at_chapters(sheets) {
       is_too_thick(split_at_chapters(sheets), at, sizes, sizes.max.units)
