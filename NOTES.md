@@ -21,6 +21,7 @@ None.
 11. I pay for each title sheet once per copy, and never at a color rate.
 12. How I type an accent, or whether I paste a direction mark into a spine, never changes my price or
     whether I'm quoted.
+13. A refusal never blames my chapters when the cover alone leaves no room.
 
 ## Other rules that a user would notice
 - A line of the page list, and so a comment, ends at any of Unicode's line breaks: LF, CR LF, a bare CR,
@@ -33,13 +34,16 @@ None.
 - A foldout is printed on the front of its sheet, so the page before it may get a blank back.
 - The binder's maximum includes the cover. A bindery that limits only the paper can give its covers a
   thickness of 0.
-- If one chapter alone is too thick, the quote is refused, and names that chapter's pages.
+- If one chapter alone is too thick, the quote is refused, and names that chapter's pages. But if the
+  cover is as thick as the maximum, or thicker, it blames the cover and names no pages. A thinner cover
+  isn't blamed, even if it leaves less room than one sheet needs.
 - Pages before the first chapter stay together. They may be a volume of their own, even where a later
   break would also fit.
 - A title sheet counts in its volume's sheets, blank sides and thickness, but not in its range of pages.
   So ordering title sheets can move a break, or take another volume. A set's heading doesn't mention them.
 - A chapter that fits neither in the first volume nor behind a title sheet is refused as too thick. The
-  thickness that's reported includes the title sheet, unless those pages open the thesis.
+  thickness that's reported includes the title sheet, and the message says so, unless those pages open
+  the thesis.
 - A spine is left bare if no wording is given. Otherwise each of several volumes gets "Vol. N" after
   the wording, and that's charged for too.
 - A spine has no limit on its lettering.

@@ -95,8 +95,9 @@ fn main() {
 ```
 
 It fails with `NoPages`, `NotOffered` for a name that the bindery doesn't list, `ChapterTooThick`,
-or `TooLarge` for a price that overflows. For a layout with no prices, call `sheets.impose` and
-`volumes.divide`. To print a quote, pass it to `report.summary` with the order that it was made for.
+`CoverTooThick` if the cover alone leaves no room, or `TooLarge` for a price that overflows. For a
+layout with no prices, call `sheets.impose` and `volumes.divide`. To print a quote, pass it to
+`report.summary` with the order that it was made for.
 
 An `Order` may also say `one_sided`, `no_color` or `title_sheets`. A `Volume`'s `has_title_sheet` says
 whether it opens with one. Its `thickness` includes that sheet, but its `contents` has only the
@@ -149,7 +150,8 @@ order as they're given, and don't cover running out of memory.
 - The reason given is true. `NoPages` means that the thesis is empty. `NotOffered` names something that
   was ordered and isn't offered, and lists the choices.
 - `ChapterTooThick` gives the pages of a chapter, or of the front matter, that no volume has room for.
-  It also gives their thickness as a volume, with any title sheet, and that's over the maximum.
+  It also gives their thickness as a volume, which is over the maximum, and how much of that is a title
+  sheet. It's given only if the cover is thinner than the maximum, and `CoverTooThick` only if it isn't.
 - A book is too thick just when one such part fits neither in the first volume, after all that comes
   before it, nor in a later volume of its own. That holds for `volumes.divide` too.
 - Quoting always ends. It never panics, apart from the code that adds up thicknesses and spine

@@ -10,7 +10,7 @@ import ./quotes { NoPages, Order, Quote, can_make, is_not_offered, lay_out, rush
 import ./sets { CopySet, CopySets, shown }
 import ./sheets { Sheet }
 import ./totals { adds_up }
-import ./volumes { ChapterTooThick, names_thick_chapter }
+import ./volumes { ChapterTooThick, CoverTooThick, names_thick_chapter, names_thick_cover }
 
 // The quote's total is this set's line in the order, and so has no flat rush fee.
 pub data SetQuote { set: CopySet, quote: Quote }
@@ -18,7 +18,10 @@ pub data SetQuote { set: CopySet, quote: Quote }
 // `copies` is how many there are in all the sets.
 pub data OrderQuote { sets: List<SetQuote>, copies: Copies, rush_per_order: Price, total: Price }
 
-pub type Reason = not_offered(NotOffered) | too_thick(ChapterTooThick)
+pub type Reason =
+  | not_offered(NotOffered)
+  | too_thick(ChapterTooThick)
+  | cover_too_thick(CoverTooThick)
 
 pub data SetRefused { name: Text, reason: Reason }
 
@@ -27,6 +30,7 @@ pub SetRefused is Shown {
     match @reason {
       :not_offered(refusal) => "{shown(@name)}: {refusal}"
       :too_thick(refusal) => "{shown(@name)}: {refusal}"
+      :cover_too_thick(refusal) => "{shown(@name)}: {refusal}"
     }
   }
 }
@@ -167,6 +171,10 @@ fn quote_one_copy(thesis: [Page], bindery: Bindery, set: CopySet) -> Quote {
     match e {
       NotOffered(refusal) => fail SetRefused { name: set.name, reason: :not_offered(refusal) }
       ChapterTooThick(refusal) => fail SetRefused { name: set.name, reason: :too_thick(refusal) }
+      CoverTooThick(refusal) => fail SetRefused {
+        name: set.name,
+        reason: :cover_too_thick(refusal),
+      }
       NoPages(refusal) => fail refusal
       TooLarge(refusal) => fail refusal
     }
@@ -252,6 +260,8 @@ spec fn is_true_of(reason: Reason, book: [Sheet], bindery: Bindery, set: CopySet
     :not_offered(refusal) => is_not_offered(refusal, bindery, order)
     :too_thick(refusal) =>
       sizes_for(bindery, order) is some(sizes) and names_thick_chapter(refusal, book, sizes)
+    :cover_too_thick(refusal) =>
+      sizes_for(bindery, order) is some(sizes) and names_thick_cover(refusal, sizes)
   }
 }
 

@@ -42,7 +42,13 @@ test "the first set that can't be quoted is named, with its reason" {
   expect quote_for(long_chapter, [mine]).total == 68.60
   expect quote_for(long_chapter, [mine, archive, silk]) fails SetRefused {
     name: "Archive",
-    reason: :too_thick(ChapterTooThick { first_page: 5, last_page: 204, thickness: 37, max: 30 }),
+    reason: :too_thick(ChapterTooThick {
+      first_page: 5,
+      last_page: 204,
+      thickness: 37,
+      max: 30,
+      title: 0,
+    }),
   }
 
   expect quote_for(long_chapter, [

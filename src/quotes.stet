@@ -12,8 +12,9 @@ import ./pages { Page }
 import ./sheets { Sheet, has_every_back_blank, has_no_needless_blank, is_laid_out_well, pages_in }
 import ./totals { Totals, adds_up, undiscounted_cents }
 import ./volumes {
-  Block, ChapterTooThick, Millimeters, Thicknesses, breaks_at_chapters, has_no_division, is_fewest,
-  is_thinnest, microns, names_thick_chapter, sheets_in,
+  Block, ChapterTooThick, CoverTooThick, Millimeters, Thicknesses, breaks_at_chapters,
+  has_no_division, is_fewest, is_thinnest, microns, names_thick_chapter, names_thick_cover,
+  sheets_in,
 }
 
 // `paper`, `cover` and `rush` are names in the price list, and `spine` is the wording to letter.
@@ -48,7 +49,7 @@ pub NoPages is Shown {
 }
 
 pub fn quote(thesis: [Page], bindery: Bindery, order: Order) -> Quote
-    fails NoPages | NotOffered | ChapterTooThick | TooLarge {
+    fails NoPages | NotOffered | ChapterTooThick | CoverTooThick | TooLarge {
   // An order that the bindery can make is quoted, unless its price is too large to work out.
   claim can_make(lay_out(thesis, order), bindery, order) == (succeeds or fails TooLarge {})
   claim if fails TooLarge {}
@@ -64,6 +65,10 @@ pub fn quote(thesis: [Page], bindery: Bindery, order: Order) -> Quote
   claim if fails ChapterTooThick(refusal) {
     sizes_for(bindery, order) is some(sizes)
       and names_thick_chapter(refusal, lay_out(thesis, order), sizes)
+  }
+
+  claim if fails CoverTooThick(refusal) {
+    sizes_for(bindery, order) is some(sizes) and names_thick_cover(refusal, sizes)
   }
 
   // These add up thicknesses and characters, which would overflow only far beyond any real book.

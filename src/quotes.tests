@@ -81,6 +81,7 @@ test "a title sheet can take another volume, or make a chapter too thick" {
     last_page: 1000,
     thickness: 30.1,
     max: 30,
+    title: 0.1,
   }
 }
 
@@ -191,7 +192,11 @@ test "a chapter that just fits is quoted, and one that's a micron too thick is r
   expect quote(sample.thesis(), prices, sample.order()) succeeds
 
   prices.max_thickness_mm -= 0.001
-  expect quote(sample.thesis(), prices, sample.order()) fails ChapterTooThick { .. }
+  if prices.max_thickness_mm.units > sample.cover_microns {
+    expect quote(sample.thesis(), prices, sample.order()) fails ChapterTooThick { .. }
+  } else {
+    expect quote(sample.thesis(), prices, sample.order()) fails CoverTooThick { .. }
+  }
 }
 
 fn in_mm(microns: Int) -> Text { "{microns / 1000}.{(microns % 1000).zero_pad(3)} mm" }

@@ -24,13 +24,31 @@ pub data Thicknesses {
 // Sheets that follow one another: a chapter, or the contents of a volume.
 pub data Block { sheets: List<Sheet> }
 
-// `thickness` is what a volume of just this chapter would measure, with any title sheet.
-pub data ChapterTooThick { first_page: Int, last_page: Int, thickness: Millimeters, max: Thickness }
+// `thickness` is what a volume of just this chapter would measure. `title` is how much of that is a
+// title sheet, or 0 if it would have none.
+pub data ChapterTooThick {
+  first_page: Int,
+  last_page: Int,
+  thickness: Millimeters,
+  max: Thickness,
+  title: Thickness = 0,
+}
 
 pub ChapterTooThick is Shown {
   fn text(self) -> Text {
+    with_title = if @title > 0 { " with its {@title} mm title sheet" } else { "" }
     "pages {@first_page}-{@last_page} have no chapter break, and would make a volume "
-      + "{@thickness} mm thick, but the binder's maximum is {@max} mm"
+      + "{@thickness} mm thick{with_title}, but the binder's maximum is {@max} mm"
+  }
+}
+
+// The cover alone is as thick as the maximum, or thicker, so no chapter break would help.
+pub data CoverTooThick { thickness: Thickness, max: Thickness }
+
+pub CoverTooThick is Shown {
+  fn text(self) -> Text {
+    "the cover is {@thickness} mm thick, and leaves no room for pages: "
+      + "the binder's maximum is {@max} mm"
   }
 }
 
@@ -61,7 +79,8 @@ pub fn Block.bound_thickness(self, sizes: Thicknesses, is_later: Bool = false) -
 
 // Returns the fewest volumes that hold the sheets, divided only between chapters. Of such
 // divisions, it picks one whose thickest volume is as thin as it can be.
-pub fn divide(sheets: [Sheet], sizes: Thicknesses) -> List<Block> fails ChapterTooThick {
+pub fn divide(sheets: [Sheet], sizes: Thicknesses) -> List<Block>
+    fails ChapterTooThick | CoverTooThick {
   claim if succeeds { is_division(result, sheets, sizes, sizes.max.units) }
   claim if succeeds { is_fewest(result, sheets, sizes, sizes.max.units) }
   claim if succeeds { is_thinnest(result, sheets, sizes) }
@@ -70,15 +89,21 @@ pub fn divide(sheets: [Sheet], sizes: Thicknesses) -> List<Block> fails ChapterT
   claim if fails { has_no_division(sheets, sizes, sizes.max.units) }
   claim fails == has_thick_chapter(split_at_chapters(sheets), sizes, sizes.max.units)
   claim if fails ChapterTooThick(refusal) { names_thick_chapter(refusal, sheets, sizes) }
+  claim if fails CoverTooThick(refusal) { names_thick_cover(refusal, sizes) }
 
   chapters = split_at_chapters(sheets)
   if find_thick_chapter(chapters, sizes, sizes.max) is some(at) {
     proof thick_chapter_rules_out_division(chapters, sizes, sizes.max.units)
+    if sizes.cover >= sizes.max {
+      fail CoverTooThick { thickness: sizes.cover, max: sizes.max }
+    }
+
     fail ChapterTooThick {
       first_page: chapters[at].first_page(),
       last_page: chapters[at].last_page(),
       thickness: chapters[at].bound_thickness(sizes, is_later: at > 0),
       max: sizes.max,
+      title: if at > 0 { sizes.title } else { 0 },
     }
   }
 
@@ -293,7 +318,12 @@ pub spec fn names_thick_chapter(
         and refusal.first_page == chapter.sheets[0].front.number
         and refusal.last_page == pages_on(chapter.sheets[chapter.sheets.size - 1]).last()?.number
         and refusal.thickness.units == microns(chapter.sheets, sizes, at > 0)
+        and refusal.thickness.units == microns(chapter.sheets, sizes, false) + refusal.title.units
     }
+}
+
+pub spec fn names_thick_cover(refusal: CoverTooThick, sizes: Thicknesses) -> Bool {
+  refusal.thickness == sizes.cover and refusal.max == sizes.max and sizes.cover >= sizes.max
 }
 
 pub spec fn sheets_in(blocks: [Block]) -> [Sheet] { blocks.flat_map(block => block.sheets) }

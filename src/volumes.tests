@@ -36,7 +36,15 @@ test "a chapter that's too thick by itself is refused" {
     last_page: 23,
     thickness: 3.1,
     max: 3,
+    title: 0,
   }
+}
+
+test "a cover that leaves no room is blamed, unless nothing needs any" {
+  full = Thicknesses { ..binder, cover: 3 }
+  expect division("1", full) fails CoverTooThick { thickness: 3, max: 3 }
+  expect division("", full) == ""
+  expect division("1-9", Thicknesses { ..full, sheet: 0 }) == "1-9"
 }
 
 test "a title sheet takes room in each volume but the first" {
@@ -61,9 +69,10 @@ test "a chapter with no room for its title sheet is refused, and measured with i
     last_page: 26,
     thickness: 3.1,
     max: 3,
+    title: 0.1,
   }
 
-  expect division("1-21\n22 chapter", titled) fails ChapterTooThick { thickness: 3.1, .. }
+  expect division("1-21\n22 chapter", titled) fails ChapterTooThick { thickness: 3.1, title: 0, .. }
 }
 
 test "a chapter with no room for a title sheet may fit behind a thin foldout in the first volume" {

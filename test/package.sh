@@ -26,7 +26,7 @@ import thesis/quotes/pages { Page }
 import thesis/quotes/report
 import thesis/quotes/sheets
 import thesis/quotes/totals { Totals }
-import thesis/quotes/volumes { ChapterTooThick, Thicknesses }
+import thesis/quotes/volumes { ChapterTooThick, CoverTooThick, Thicknesses }
 
 const price_list: [u8] = embed "bindery.json"
 
@@ -39,7 +39,8 @@ fn main() {
   prices = bindery.parse(price_list.utf8_lossy())
   quoted = quotes.quote(thesis, prices, order) catch e {
     match e {
-      NoPages(_) | NotOffered(_) | ChapterTooThick(_) | TooLarge(_) => panic("it can be made")
+      NoPages(_) | NotOffered(_) | TooLarge(_) => panic("it can be made")
+      ChapterTooThick(_) | CoverTooThick(_) => panic("it's thin enough")
     }
   }
 
