@@ -12,7 +12,7 @@ import ./pages { Page }
 import ./sheets { Sheet, has_every_back_blank, has_no_needless_blank, is_laid_out_well, pages_in }
 import ./totals { Totals, adds_up, undiscounted_cents }
 import ./volumes {
-  Block, ChapterTooThick, CoverTooThick, Millimeters, Thicknesses, breaks_at_chapters,
+  Block, ChapterTooThick, CoverTooThick, Millimeters, Thicknesses, breaks_at_chapters, breaks_latest, is_evenest,
   has_no_division, is_fewest, is_thinnest, microns, names_thick_chapter, names_thick_cover,
   sheets_in,
 }
@@ -104,6 +104,14 @@ pub fn quote(thesis: [Page], bindery: Bindery, order: Order) -> Quote
     sizes_for(bindery, order) is some(sizes)
       and is_fewest(blocks_of(result), sheets_of(result), sizes, sizes.max.units)
       and is_thinnest(blocks_of(result), sheets_of(result), sizes)
+  }
+
+  // Of the divisions that are as good in both ways, none has a thicker thinnest volume, and none
+  // that ties with it has a later break.
+  claim if succeeds {
+    sizes_for(bindery, order) is some(sizes)
+      and is_evenest(blocks_of(result), sheets_of(result), sizes)
+      and breaks_latest(blocks_of(result), sheets_of(result), sizes)
   }
 
   // The bill is for just what's in those volumes, and it adds up.

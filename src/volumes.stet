@@ -84,6 +84,8 @@ pub fn divide(sheets: [Sheet], sizes: Thicknesses) -> List<Block>
   claim if succeeds { is_division(result, sheets, sizes, sizes.max.units) }
   claim if succeeds { is_fewest(result, sheets, sizes, sizes.max.units) }
   claim if succeeds { is_thinnest(result, sheets, sizes) }
+  claim if succeeds { is_evenest(result, sheets, sizes) }
+  claim if succeeds { breaks_latest(result, sheets, sizes) }
 
   // A book is refused only if there's no way to bind it, which is when one chapter is too thick.
   claim if fails { has_no_division(sheets, sizes, sizes.max.units) }
@@ -286,6 +288,41 @@ pub spec fn is_thinnest(volumes: [Block], sheets: [Sheet], sizes: Thicknesses) -
       }
     }
   }
+}
+
+// If a rival's volumes are all of some thickness or more, then so are these.
+pub spec fn is_evenest(volumes: [Block], sheets: [Sheet], sizes: Thicknesses) -> Bool {
+  every other: List<Block> {
+    every least: Int {
+      if is_rival(other, volumes, sheets, sizes) and are_at_least(other, sizes, least) {
+        are_at_least(volumes, sizes, least)
+      }
+    }
+  }
+}
+
+// If a rival has no volume thinner than the thinnest of these, none of its breaks comes later.
+pub spec fn breaks_latest(volumes: [Block], sheets: [Sheet], sizes: Thicknesses) -> Bool {
+  every other: List<Block> {
+    every i, volume in volumes {
+      if is_rival(other, volumes, sheets, sizes)
+          and are_at_least(other, sizes, microns(volume.sheets, sizes, i > 0)) {
+        every n in 0..=other.size { sheets_in(other[..n]).size <= sheets_in(volumes[..n]).size }
+      }
+    }
+  }
+}
+
+// `other` is a division with no more volumes than these, and none thicker than the thickest of
+// them.
+spec fn is_rival(other: [Block], volumes: [Block], sheets: [Sheet], sizes: Thicknesses) -> Bool {
+  other.size <= volumes.size and any i, volume in volumes {
+    is_division(other, sheets, sizes, microns(volume.sheets, sizes, i > 0))
+  }
+}
+
+spec fn are_at_least(volumes: [Block], sizes: Thicknesses, least: Int) -> Bool {
+  every i, volume in volumes { microns(volume.sheets, sizes, i > 0) >= least }
 }
 
 pub spec fn has_no_division(sheets: [Sheet], sizes: Thicknesses, limit: Int) -> Bool {

@@ -101,37 +101,37 @@ fn sheets_of(outline: Outline) -> List<Sheet> {
   book
 }
 
-// Tries every choice of chapter breaks, and returns the fewest volumes that the binder can take,
-// with the least that the thickest of them can measure.
-fn best_by_search(outline: Outline, sizes: Thicknesses) -> (Int, Int)? {
-  var fitting = List<(Int, Int)>()
+// Tries every choice of chapter breaks, and returns the last page of each volume in the best that
+// the binder can take. That has the fewest volumes, then the thinnest thickest, then the thickest
+// thinnest, and then the latest breaks.
+fn best_by_search(outline: Outline, sizes: Thicknesses) -> List<Int>? {
+  var fitting = List<(Int, Int, Int, List<Int>)>()
   for breaks in 0..1 << (outline.size - 1) {
-    var volumes: List<Int> = [sizes.cover.units]
+    var volumes: List<Int> = [sizes.cover.units], ends: List<Int> = [0]
     for i, (plain, foldouts) in outline {
       if i > 0 and ((breaks >> (i - 1)) & 1) == 1 {
         volumes.push(sizes.cover.units + sizes.title.units)
+        ends.push(ends[ends.size - 1])
       }
 
       volumes[volumes.size - 1] += sizes.sheet.units * plain + sizes.foldout.units * foldouts
+      ends[ends.size - 1] += plain + foldouts
     }
 
-    if volumes.max() is some(thickest) and thickest <= sizes.max.units {
-      fitting.push((volumes.size, thickest))
-    }
+    volumes.sort()
+    (thinnest, thickest) = (volumes[0], volumes[volumes.size - 1])
+    if thickest <= sizes.max.units { fitting.push((-volumes.size, -thickest, thinnest, ends)) }
   }
 
-  fitting.min()
+  fitting.sorted().last()?.3
 }
 
 test "matches a search of every division" (outline: Outline) {
   // The thickest title sheet is thicker than some whole chapters.
-  sizes = Thicknesses { ..binder, title: each(0, 0.1, 0.45) }
+  sizes = Thicknesses { ..binder, title: each(0, 0.1, 0.45), max: each(3, 3.7) }
   book = sheets_of(outline)
-  if best_by_search(outline, sizes) is some((count, thickest)) {
-    volumes = divide(book, sizes)
-    measured = List.filled_by(volumes.size, i => volumes[i].bound_thickness(sizes, i > 0).units)
-    expect volumes.size == count
-    expect measured.max() == thickest
+  if best_by_search(outline, sizes) is some(ends) {
+    expect divide(book, sizes).map(volume => volume.last_page()) == ends
   } else {
     expect divide(book, sizes) fails ChapterTooThick { .. }
   }
