@@ -22,6 +22,8 @@ None.
 12. How I type an accent, or whether I paste a direction mark into a spine, never changes my price or
     whether I'm quoted.
 13. A refusal never blames my chapters when the cover alone leaves no room.
+14. No division with as few volumes, and as thin a thickest volume, has a thicker thinnest volume than
+    mine.
 
 ## Other rules that a user would notice
 - A line of the page list, and so a comment, ends at any of Unicode's line breaks: LF, CR LF, a bare CR,
@@ -37,6 +39,9 @@ None.
 - If one chapter alone is too thick, the quote is refused, and names that chapter's pages. But if the
   cover is as thick as the maximum, or thicker, it blames the cover and names no pages. A thinner cover
   isn't blamed, even if it leaves less room than one sheet needs.
+- A book gets the fewest volumes, then the thinnest thickest volume, and then the thickest thinnest one,
+  counting any title sheet. Of such divisions, it gets the one with the latest first break, then the
+  latest second, and so on.
 - Pages before the first chapter stay together. They may be a volume of their own, even where a later
   break would also fit.
 - A title sheet counts in its volume's sheets, blank sides and thickness, but not in its range of pages.

@@ -12,9 +12,9 @@ import ./pages { Page }
 import ./sheets { Sheet, has_every_back_blank, has_no_needless_blank, is_laid_out_well, pages_in }
 import ./totals { Totals, adds_up, undiscounted_cents }
 import ./volumes {
-  Block, ChapterTooThick, CoverTooThick, Millimeters, Thicknesses, breaks_at_chapters, breaks_latest, is_evenest,
-  has_no_division, is_fewest, is_thinnest, microns, names_thick_chapter, names_thick_cover,
-  sheets_in,
+  Block, ChapterTooThick, CoverTooThick, Millimeters, Thicknesses, breaks_at_chapters,
+  breaks_latest, is_evenest, has_no_division, is_fewest, is_thinnest, microns, names_thick_chapter,
+  names_thick_cover, sheets_in,
 }
 
 // `paper`, `cover` and `rush` are names in the price list, and `spine` is the wording to letter.

@@ -65,8 +65,12 @@ pub fn Block.last_page(self) -> Int {
   (last.back else last.front).number
 }
 
+fn Thicknesses.of_sheet(self, sheet: Sheet) -> Thickness {
+  if sheet.is_foldout() { @foldout } else { @sheet }
+}
+
 fn Block.paper_thickness(self, sizes: Thicknesses) -> Millimeters {
-  @sheets.sum(sheet => if sheet.is_foldout() { sizes.foldout } else { sizes.sheet })
+  @sheets.sum(sheet => Millimeters(sizes.of_sheet(sheet)))
 }
 
 // The thickness of these sheets in their cover, and behind any title sheet if it's a later volume.
@@ -78,7 +82,8 @@ pub fn Block.bound_thickness(self, sizes: Thicknesses, is_later: Bool = false) -
 }
 
 // Returns the fewest volumes that hold the sheets, divided only between chapters. Of such
-// divisions, it picks one whose thickest volume is as thin as it can be.
+// divisions, it picks one whose thickest volume is as thin as it can be, then one whose thinnest is
+// as thick as it can be, and then the one with the latest breaks.
 pub fn divide(sheets: [Sheet], sizes: Thicknesses) -> List<Block>
     fails ChapterTooThick | CoverTooThick {
   claim if succeeds { is_division(result, sheets, sizes, sizes.max.units) }
@@ -94,7 +99,7 @@ pub fn divide(sheets: [Sheet], sizes: Thicknesses) -> List<Block>
   claim if fails CoverTooThick(refusal) { names_thick_cover(refusal, sizes) }
 
   chapters = split_at_chapters(sheets)
-  if find_thick_chapter(chapters, sizes, sizes.max) is some(at) {
+  if find_thick_chapter(chapters, sizes) is some(at) {
     proof thick_chapter_rules_out_division(chapters, sizes, sizes.max.units)
     if sizes.cover >= sizes.max {
       fail CoverTooThick { thickness: sizes.cover, max: sizes.max }
@@ -109,38 +114,100 @@ pub fn divide(sheets: [Sheet], sizes: Thicknesses) -> List<Block>
     }
   }
 
+  bounds = best_bounds(sheets, sizes)
+  List.filled_by(bounds.size - 1, i => Block { sheets: copy sheets[bounds[i]..bounds[i + 1]] })
+}
+
+// Returns where each volume of the best division starts, and then where the last one ends.
+fn best_bounds(sheets: [Sheet], sizes: Thicknesses) -> List<Int> {
+  var best = latest_bounds(sheets, sizes, 0, sizes.max) else panic("no chapter is too thick")
+
   // Filling to the maximum could leave just the bibliography for the last volume. So search for
   // the lowest limit that needs no more volumes than the maximum does.
-  var best = fill(chapters, sizes, sizes.max)
-  var low = 0, high = sizes.max.units
-  while low < high {
-    invariant 0 <= low <= high <= sizes.max.units
-
-    // A limit of `high` is always enough.
-    invariant is_division(best, sheets, sizes, high)
-
-    // No limit below `low` is.
-    invariant low == 0 or needs_more_than(best.size, sheets, sizes, low - 1)
-
-    middle = (low + high) / 2
-    if fill_if_within(chapters, sizes, Millimeters.units(middle), best.size) is some(volumes) {
-      best = volumes
-      high = middle
+  var low: Thickness = 0, most = sizes.max
+  while low < most {
+    middle = Millimeters.units((low.units + most.units) / 2)
+    if latest_bounds(sheets, sizes, 0, middle) is some(bounds) and bounds.size <= best.size {
+      best = bounds
+      most = middle
     } else {
-      low = middle + 1
+      low = middle + 0.001
     }
   }
 
-  proof lowest_limit_is_thinnest(best, sheets, sizes, low)
+  // Within that limit, search for the greatest thickness that every volume can reach.
+  var least: Thickness = 0, high = most
+  while least < high {
+    middle = Millimeters.units((least.units + high.units + 1) / 2)
+    if latest_bounds(sheets, sizes, middle, most) is some(bounds) and bounds.size <= best.size {
+      best = bounds
+      least = middle
+    } else {
+      high = middle - 0.001
+    }
+  }
+
   best
 }
 
-// Returns the position of the first chapter that no volume within `limit` can hold.
-fn find_thick_chapter(chapters: [Block], sizes: Thicknesses, limit: Thickness) -> Int? {
+// Returns the bounds of a division whose volumes all measure from `least` to `most`, if there is
+// one. Each volume ends as late as it can, which also makes the fewest.
+fn latest_bounds(
+  sheets: [Sheet],
+  sizes: Thicknesses,
+  least: Thickness,
+  most: Thickness,
+) -> List<Int>? {
+  is_usable = usable_ends(sheets, sizes, least, most)
+  var bounds: List<Int> = [0], start = 0
+  while start < sheets.size {
+    var thickness: Millimeters = if start > 0 { sizes.cover + sizes.title } else { sizes.cover }
+    var end: Int? = none
+    for at in start..sheets.size {
+      thickness += sizes.of_sheet(sheets[at])
+      if thickness > most { break }
+      if thickness >= least and is_usable[at + 1] { end = at + 1 }
+    }
+
+    start = try end
+    bounds.push(start)
+  }
+
+  bounds
+}
+
+// Returns whether a volume may end at each position, which it may if that's between chapters, and
+// the sheets after it can go in volumes that measure from `least` to `most`.
+fn usable_ends(
+  sheets: [Sheet],
+  sizes: Thicknesses,
+  least: Thickness,
+  most: Thickness,
+) -> List<Bool> {
+  var is_usable = List.filled(sheets.size + 1, false)
+  is_usable[sheets.size] = true
+
+  // It's enough to try the furthest usable end within `most`, and that only ever moves back.
+  var end = sheets.size, thickness: Millimeters = sizes.cover + sizes.title
+  for start in reverse 1..sheets.size {
+    thickness += sizes.of_sheet(sheets[start])
+    while end > start and (thickness > most or not is_usable[end]) {
+      end -= 1
+      thickness -= sizes.of_sheet(sheets[end])
+    }
+
+    is_usable[start] = sheets[start].front.starts_chapter and end > start and thickness >= least
+  }
+
+  is_usable
+}
+
+// Returns the position of the first chapter that no volume can hold.
+fn find_thick_chapter(chapters: [Block], sizes: Thicknesses) -> Int? {
   claim if result is some(at) {
-    is_too_thick(chapters, at, sizes, limit.units)
+    is_too_thick(chapters, at, sizes, sizes.max.units)
   } else {
-    not has_thick_chapter(chapters, sizes, limit.units)
+    not has_thick_chapter(chapters, sizes, sizes.max.units)
   }
 
   // A chapter is bound behind a title sheet, or else behind all the sheets before it. Those can be
@@ -149,35 +216,14 @@ fn find_thick_chapter(chapters: [Block], sizes: Thicknesses, limit: Thickness) -
   for at, chapter in chapters {
     invariant sizes.cover.units + least_in_front.units
       == min(microns(sheets_in(chapters[..at]), sizes, false), microns([], sizes, true))
-    invariant every i in 0..at { not is_too_thick(chapters, i, sizes, limit.units) }
+    invariant every i in 0..at { not is_too_thick(chapters, i, sizes, sizes.max.units) }
 
     paper = chapter.paper_thickness(sizes)
-    if paper > limit - sizes.cover - least_in_front { return at }
+    if paper > sizes.max - sizes.cover - least_in_front { return at }
     least_in_front = min(least_in_front + paper, sizes.title)
   }
 
   none
-}
-
-// Returns none if the chapters can't go in `max_volumes` volumes, each within `limit`.
-fn fill_if_within(
-  chapters: [Block],
-  sizes: Thicknesses,
-  limit: Thickness,
-  max_volumes: Int,
-) -> List<Block>? {
-  proved require breaks_at_chapters(chapters), limit <= sizes.max
-  proved require every chapter in chapters { is_unbroken(chapter.sheets) }
-  claim if result is some(volumes) {
-    is_division(volumes, sheets_in(chapters), sizes, limit.units) and volumes.size <= max_volumes
-  } else {
-    needs_more_than(max_volumes, sheets_in(chapters), sizes, limit.units)
-  }
-
-  proof thick_chapter_rules_out_division(chapters, sizes, limit.units)
-  if find_thick_chapter(chapters, sizes, limit) is not none { return none }
-  volumes = fill(chapters, sizes, limit)
-  if volumes.size <= max_volumes { volumes } else { none }
 }
 
 // Any sheets before the first chapter are a block of their own.
@@ -197,73 +243,6 @@ fn split_at_chapters(sheets: [Sheet]) -> List<Block> {
   }
 
   chapters
-}
-
-// Puts as many chapters in each volume as fit within `limit`, which makes the fewest volumes.
-fn fill(chapters: [Block], sizes: Thicknesses, limit: Millimeters) -> List<Block> {
-  proved require breaks_at_chapters(chapters), limit <= sizes.max
-  proved require not has_thick_chapter(chapters, sizes, limit.units)
-  proved require every chapter in chapters { is_unbroken(chapter.sheets) }
-  claim is_division(result, sheets_in(chapters), sizes, limit.units)
-  claim is_fewest(result, sheets_in(chapters), sizes, limit.units)
-
-  var volumes = List<Block>()
-  var current = Block { sheets: [] }, thickness: Millimeters = sizes.cover
-  for at, chapter in chapters {
-    invariant sheets_in(volumes) + current.sheets == sheets_in(chapters[..at])
-    invariant thickness.units == microns(current.sheets, sizes, volumes.size > 0)
-    invariant if at == 0 {
-      volumes.is_empty() and current.sheets.is_empty()
-    } else {
-      breaks_at_chapters(volumes + [current]) and thickness <= limit
-    }
-
-    // Once there's a second volume, each chapter has to fit behind a title sheet.
-    invariant volumes.is_empty() or microns(sheets_in(chapters[..at]), sizes, false) > limit.units
-    invariant every i, volume in volumes { microns(volume.sheets, sizes, i > 0) <= limit.units }
-    invariant are_full(volumes, false, sizes, limit.units)
-    invariant if volumes.size > 0 {
-      has_no_room(
-        volumes[volumes.size - 1].sheets,
-        volumes.size > 1,
-        current.sheets,
-        sizes,
-        limit.units,
-      )
-    }
-
-    prove not is_too_thick(chapters, at, sizes, limit.units)
-    added = chapter.paper_thickness(sizes)
-    if thickness + added > limit {
-      volumes.push(replace(edit current, Block { sheets: [] }))
-      thickness = sizes.cover + sizes.title
-      prove has_no_room(
-        volumes[volumes.size - 1].sheets,
-        volumes.size > 1,
-        chapter.sheets,
-        sizes,
-        limit.units,
-      )
-    } else if volumes.size > 0 {
-      proof stays_without_room(
-        volumes[volumes.size - 1].sheets,
-        volumes.size > 1,
-        current.sheets,
-        chapter.sheets,
-        sizes,
-        limit.units,
-      )
-    }
-
-    current.sheets.extend(chapter.sheets)
-    thickness += added
-  }
-
-  if not current.sheets.is_empty() { volumes.push(current) }
-  prove are_full(volumes, false, sizes, limit.units)
-  prove is_division(volumes, sheets_in(chapters), sizes, limit.units)
-  proof no_division_has_fewer(volumes, sheets_in(chapters), sizes, limit.units)
-  volumes
 }
 
 // These volumes hold just the sheets, break only at chapters, and are each within `limit` microns.
