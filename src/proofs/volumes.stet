@@ -1,5 +1,4 @@
-// Why filling each volume in turn makes the fewest, and why the search for a limit finds the
-// lowest.
+// Why a chapter that's too thick rules out every division.
 part of volumes
 
 // As `is_division`, for the rest of a book. If `is_later`, there are volumes before these.
