@@ -134,7 +134,6 @@ fn best_division(sheets: [Sheet], sizes: Thicknesses) -> List<Block> {
 
     // A limit of `most` is always enough, and none below `low` is.
     invariant are_latest(best, sheets, sizes, 0, most.units)
-    invariant needs_more_than(best.size - 2, sheets, sizes, 0, sizes.max.units)
     invariant low == 0 or needs_more_than(best.size - 1, sheets, sizes, 0, low.units - 1)
     decreases most.units - low.units
 
@@ -150,8 +149,6 @@ fn best_division(sheets: [Sheet], sizes: Thicknesses) -> List<Block> {
   // Within that limit, search for the greatest thickness that every volume can reach.
   var least: Thickness = 0, high = most
   while least < high {
-    invariant least <= high <= most
-
     // Every volume can reach `least`, but nothing above `high`.
     invariant are_latest(best, sheets, sizes, least.units, most.units)
     invariant needs_more_than(best.size - 2, sheets, sizes, 0, sizes.max.units)
@@ -197,7 +194,6 @@ fn latest_bounds(
   while start < sheets.size {
     invariant bounds.size > 0 and bounds[0] == 0 and bounds[bounds.size - 1] == start
     invariant 0 <= start <= sheets.size and bounds.size <= start + 1
-    invariant start == 0 or can_finish(start, sheets, sizes, least.units, most.units)
     invariant every i in 1..bounds.size {
       is_last_end(bounds[i - 1], bounds[i], sheets, sizes, least.units, most.units)
     }
@@ -219,9 +215,7 @@ fn latest_bounds(
 
       thickness += sizes.of_sheet(sheets[at])
       if thickness > most {
-        prove every to in at + 1..=sheets.size { span(start, to, sheets, sizes) > most.units } by {
-          wider_is_no_thinner(start, start, at + 1, to, sheets, sizes)
-        }
+        prove every to in at + 1..=sheets.size { span(start, to, sheets, sizes) > most.units }
 
         break
       }
@@ -257,10 +251,8 @@ fn usable_ends(
   // It's enough to try the furthest usable end within `most`, and that only ever moves back.
   var end = sheets.size, thickness: Millimeters = sizes.cover + sizes.title
   for start in reverse 1..sheets.size {
-    invariant is_usable.size == sheets.size + 1
     invariant sheets.size == 0
       or (start <= end <= sheets.size and thickness.units == span(start, end, sheets, sizes))
-    invariant start == end or thickness <= most or sheets.size == 0
     invariant every at in start..=sheets.size {
       is_usable[at]
         == (can_end_at(sheets, at) and can_finish(at, sheets, sizes, least.units, most.units))
@@ -268,10 +260,6 @@ fn usable_ends(
 
     invariant every to in end + 1..=sheets.size {
       not is_usable[to] or span(start, to, sheets, sizes) > most.units
-    }
-
-    prove every to in start + 1..=sheets.size {
-      span(start + 1, to, sheets, sizes) <= span(start, to, sheets, sizes)
     }
 
     thickness += sizes.of_sheet(sheets[start])
@@ -285,16 +273,8 @@ fn usable_ends(
       thickness -= sizes.of_sheet(sheets[end])
     }
 
-    prove every to in start..=end { span(start, to, sheets, sizes) <= thickness.units } by {
-      wider_is_no_thinner(start, start, to, end, sheets, sizes)
-    }
+    prove every to in start..=end { span(start, to, sheets, sizes) <= thickness.units }
 
-    prove if end > start and thickness >= least {
-      is_step(start, end, sheets, sizes, least.units, most.units)
-    }
-
-    prove can_finish(start, sheets, sizes, least.units, most.units)
-      == (end > start and thickness >= least)
     is_usable[start] = sheets[start].front.starts_chapter and end > start and thickness >= least
   }
 

@@ -115,13 +115,6 @@ proof fn block_lies_between_ends(blocks: [Block], at: Int, sheets: [Sheet]) {
   spec to = end_of(blocks, at + 1)
   claim 0 <= from < to <= sheets.size and (from == 0) == (at == 0) and can_end_at(sheets, to)
   claim sheets[..from] == sheets_in(blocks[..at]) and sheets[from..to] == blocks[at].sheets
-
-  prove blocks == blocks[..at] + [blocks[at]] + blocks[at + 1..]
-  prove blocks[..at + 1] == blocks[..at] + [blocks[at]]
-  if at > 0 { prove blocks[..at] == [blocks[0]] + blocks[1..at] }
-  if at + 1 < blocks.size {
-    prove blocks[at + 1..] == [blocks[at + 1]] + blocks[at + 2..]
-  }
 }
 
 proof fn volume_lies_between_ends(
@@ -177,15 +170,12 @@ proof fn latest_stay_ahead(
     latest_stay_ahead(bounds, other, count - 1, sheets, sizes, least, most)
     from = bounds[count - 1]
     prove is_last_end(from, bounds[count], sheets, sizes, least, most)
-    prove count <= other.size
     volume_lies_between_ends(other, count - 1, sheets, sizes, least, most)
     division_can_finish(other, count, sheets, sizes, least, most)
     to = end_of(other, count)
     if to > bounds[count] {
       // The other's volume would be a later end for this one too.
       wider_is_no_thinner(end_of(other, count - 1), from, to, to, sheets, sizes)
-      wider_is_no_thinner(from, from, bounds[count], to, sheets, sizes)
-      prove is_step(from, to, sheets, sizes, least, most)
     }
   }
 }
@@ -220,10 +210,7 @@ proof fn cut_holds_the_sheets(volumes: [Block], bounds: [Int], count: Int, sheet
   decreases count
   claim 0 <= bounds[count] <= sheets.size and sheets_in(volumes[..count]) == sheets[..bounds[count]]
 
-  if count > 0 {
-    cut_holds_the_sheets(volumes, bounds, count - 1, sheets)
-    prove volumes[..count] == volumes[..count - 1] + [volumes[count - 1]]
-  }
+  if count > 0 { cut_holds_the_sheets(volumes, bounds, count - 1, sheets) }
 }
 
 spec fn is_cut_at(volumes: [Block], bounds: [Int], sheets: [Sheet]) -> Bool {
@@ -299,9 +286,7 @@ proof fn latest_make_division(
     is_volume(bounds[i], bounds[i + 1], sheets, sizes, least, most)
   }
 
-  prove every i in 1..volumes.size { bounds[i] > 0 and sheets[bounds[i]].front.starts_chapter } by {
-    prove is_volume(bounds[i - 1], bounds[i], sheets, sizes, least, most)
-  }
+  prove every i in 1..volumes.size { bounds[i] > 0 and sheets[bounds[i]].front.starts_chapter }
 }
 
 // Once the first volume is full, each chapter that's left fits in a volume of its own.
@@ -319,21 +304,9 @@ proof fn later_chapters_can_finish(
 
   if at < chapters.size {
     block_lies_between_ends(chapters, at, sheets)
-    prove not is_too_thick(chapters, at, sizes, sizes.max.units)
-    if at + 1 < chapters.size {
-      block_lies_between_ends(chapters, at + 1, sheets)
-      wider_is_no_thinner(0, 0, end_of(chapters, at + 1), end_of(chapters, at + 2), sheets, sizes)
-    }
+    if at + 1 < chapters.size { block_lies_between_ends(chapters, at + 1, sheets) }
 
     later_chapters_can_finish(chapters, at + 1, sheets, sizes)
-    prove is_volume(
-      end_of(chapters, at),
-      end_of(chapters, at + 1),
-      sheets,
-      sizes,
-      0,
-      sizes.max.units,
-    )
   }
 }
 
@@ -350,10 +323,7 @@ proof fn thin_chapters_can_be_divided(
   decreases chapters.size - count
   claim can_finish(0, sheets, sizes, 0, sizes.max.units)
 
-  if count < chapters.size {
-    block_lies_between_ends(chapters, count, sheets)
-    prove not is_too_thick(chapters, count, sizes, sizes.max.units)
-  }
+  if count < chapters.size { block_lies_between_ends(chapters, count, sheets) }
 
   if count < chapters.size
       and span(0, end_of(chapters, count + 1), sheets, sizes) <= sizes.max.units {
