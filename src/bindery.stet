@@ -84,6 +84,12 @@ pub fn Bindery.rush_service(self, name: Str) -> Rush fails NotOffered {
 
 // A name matches however its accents were typed. Capitals count.
 fn look_up<T: Copy>(offers: Map<Text, T>, kind: Str, name: Str) -> T fails NotOffered {
+  claim succeeds == (named(offers, name) is not none)
+  claim if succeeds { identical(named(offers, name), some(result)) }
+  claim if fails NotOffered(refusal) {
+    refusal.kind == kind and refusal.name == name and refusal.offered == offers.keys()
+  }
+
   wanted = unicode.nfc(name)
   for listed, offer in offers {
     if unicode.nfc(listed) == wanted { return offer }

@@ -205,6 +205,8 @@ fn latest_bounds(
     for at in start..sheets.size {
       invariant thickness.units == span(start, at, sheets, sizes)
       invariant at == start or thickness <= most
+
+      // `end` is the last place so far where this volume could end.
       invariant if end is some(found) {
         found <= at and is_step(start, found, sheets, sizes, least.units, most.units)
       }
@@ -216,7 +218,6 @@ fn latest_bounds(
       thickness += sizes.of_sheet(sheets[at])
       if thickness > most {
         prove every to in at + 1..=sheets.size { span(start, to, sheets, sizes) > most.units }
-
         break
       }
 
@@ -253,6 +254,8 @@ fn usable_ends(
   for start in reverse 1..sheets.size {
     invariant sheets.size == 0
       or (start <= end <= sheets.size and thickness.units == span(start, end, sheets, sizes))
+
+    // The positions from `start` on are settled, and no usable one past `end` is within reach.
     invariant every at in start..=sheets.size {
       is_usable[at]
         == (can_end_at(sheets, at) and can_finish(at, sheets, sizes, least.units, most.units))
@@ -274,7 +277,6 @@ fn usable_ends(
     }
 
     prove every to in start..=end { span(start, to, sheets, sizes) <= thickness.units }
-
     is_usable[start] = sheets[start].front.starts_chapter and end > start and thickness >= least
   }
 

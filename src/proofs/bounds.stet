@@ -220,7 +220,7 @@ spec fn is_cut_at(volumes: [Block], bounds: [Int], sheets: [Sheet]) -> Bool {
   }
 }
 
-// No division has fewer volumes, and none with as many is within a lower limit or reaches further.
+// No division has fewer volumes, and none with as many is all under `most`, or all over `least`.
 spec fn is_narrowest(
   count: Int,
   sheets: [Sheet],
@@ -305,7 +305,6 @@ proof fn later_chapters_can_finish(
   if at < chapters.size {
     block_lies_between_ends(chapters, at, sheets)
     if at + 1 < chapters.size { block_lies_between_ends(chapters, at + 1, sheets) }
-
     later_chapters_can_finish(chapters, at + 1, sheets, sizes)
   }
 }
