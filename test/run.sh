@@ -58,6 +58,9 @@ expect_text out '2009      1   title    blank'
 expect_text out '502,008 x 0.10'
 expect_text out '130,560.80'
 
+# Filling each of those volumes in turn would leave the last with 8 sheets.
+expect_text out 'Volume 2009: pages 999505-1000000, 249 sheets'
+
 sed -i 's/"max_thickness_mm": 30/"max_thickness_mm": 10000/; s/"thickness_mm": 0.1,/"thickness_mm": 0.01,/' bindery.json
 expect_exit 0 quote --sheets
 expect_text out '500000  999999  1000000  chapter'
