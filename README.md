@@ -2,7 +2,8 @@
 
 A library that turns a thesis's page list into sheets and bound volumes, and quotes each copy, with
 a small command that drives it. It inserts blanks so that chapters open on the right, gives each
-foldout its own sheet, and divides a book that's too thick into as few volumes as it can.
+foldout its own sheet, and divides a book that's too thick into as few volumes as it can, as evenly
+as its chapters allow.
 
 ## The command
 Build it with `stet build`, and then run:
@@ -31,6 +32,9 @@ Total for 4 copies                    885.96
 
 Add `--one-sided` to print each page on the front of its own sheet, and `--no-color` to print color
 pages in black and white.
+
+Direction marks, which often come with pasted Hebrew or Arabic, are left out of a spine and of a set's
+name as it's shown. They cost nothing.
 
 Add `--title-sheets` to open each volume after the first with a title sheet. That's one sheet of the
 copy's paper with a blank back, and is billed with the black-and-white sheets.
@@ -129,7 +133,8 @@ order as they're given, and don't cover running out of memory.
 - Volumes break only where a chapter starts, and none is thicker, with its cover and any title sheet,
   than the maximum.
 - No other division between chapters fits in fewer volumes. None with as many volumes makes the
-  thickest one thinner.
+  thickest one thinner. Of those that tie with it, none makes the thinnest one thicker, counting any
+  title sheet. And of those that tie in that too, none has any of its breaks later.
 - The bill has lines for black and color sheets, black and color foldouts, covers and lettering. Each
   has the number in one copy, the price list's price for one, and their product.
 - A sheet takes the color rate just when one of its sides has color, so a copy with no color has no
@@ -144,11 +149,12 @@ order as they're given, and don't cover running out of memory.
   The discount is never more than the price, and ordering more copies never makes a copy dearer.
 
 **Proved of refusing like copies (`quotes.quote`):**
-- They're quoted if the thesis has a page, the bindery offers the paper, cover and any rush, and some
-  division between chapters is thin enough. Otherwise they're refused. The one exception is
-  `TooLarge`, which is possible only if they would cost over 92 quadrillion with no discount.
+- They're quoted if the thesis has a page, the bindery offers the paper, cover and any rush in some
+  spelling of their accents, and some division between chapters is thin enough. Otherwise they're
+  refused. The one exception is `TooLarge`, which is possible only if they would cost over 92
+  quadrillion with no discount.
 - The reason given is true. `NoPages` means that the thesis is empty. `NotOffered` names something that
-  was ordered and isn't offered, and lists the choices.
+  was ordered and isn't offered, however its accents are typed, and lists the choices.
 - `ChapterTooThick` gives the pages of a chapter, or of the front matter, that no volume has room for.
   It also gives their thickness as a volume, which is over the maximum, and how much of that is a title
   sheet. It's given only if the cover is thinner than the maximum, and `CoverTooThick` only if it isn't.
@@ -182,7 +188,10 @@ first, as with `Copies.of` and `Offers.of`.
   the quote, and the printed bill has to add up by itself.
 - Which characters are charged for, on every one in Unicode, and that a spine has all of its wording,
   on generated text.
+- That a spine costs the same however its accents were typed, and that direction marks in a spine or a
+  set's name change nothing that's printed or paid, on generated text.
 - The line that a page list's mistake is reported at, on generated lists.
-- The wording of errors, and the exit codes, on fixed examples.
+- The wording of errors, and the exit codes, on fixed examples. The wording for a book that's too
+  thick is also tried on generated orders, and repeating an option on each one in the help.
 
 Generated orders are also priced by a plain model that shares no code with the library or its claims.

@@ -1,4 +1,6 @@
 # Reviews
+The owner has settled all twelve points below. Points 1, 6 and 8 to 11 have been mended, and the
+others are accepted as they are.
 
 ## 2027-01-07, at adf7dee (after title sheets)
 **No bug found.**
