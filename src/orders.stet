@@ -208,6 +208,7 @@ pub proof fn set_is_as_it_would_be_alone(
 
   if quote(thesis, bindery, sets, rush) returns together
       and quotes.quote(thesis, bindery, order_for(sets[at], sets[at].copies, rush)) returns apart {
+    // The order has at least as many copies as the set, so its discount is at least as good.
     prove sets[at].copies <= together.copies by { sum_without(sets, at, set => set.copies) }
     amounts = together.sets[at].quote.totals
     prove amounts.subtotal == apart.totals.subtotal

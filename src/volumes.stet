@@ -194,6 +194,8 @@ fn latest_bounds(
   while start < sheets.size {
     invariant bounds.size > 0 and bounds[0] == 0 and bounds[bounds.size - 1] == start
     invariant 0 <= start <= sheets.size and bounds.size <= start + 1
+
+    // Each volume so far ends as late as it can.
     invariant every i in 1..bounds.size {
       is_last_end(bounds[i - 1], bounds[i], sheets, sizes, least.units, most.units)
     }
@@ -204,7 +206,6 @@ fn latest_bounds(
     var end: Int? = none
     for at in start..sheets.size {
       invariant thickness.units == span(start, at, sheets, sizes)
-      invariant at == start or thickness <= most
 
       // `end` is the last place so far where this volume could end.
       invariant if end is some(found) {
@@ -255,19 +256,17 @@ fn usable_ends(
     invariant sheets.size == 0
       or (start <= end <= sheets.size and thickness.units == span(start, end, sheets, sizes))
 
-    // The positions from `start` on are settled, and no usable one past `end` is within reach.
+    // The positions from `start` on are settled.
     invariant every at in start..=sheets.size {
       is_usable[at]
         == (can_end_at(sheets, at) and can_finish(at, sheets, sizes, least.units, most.units))
     }
 
-    invariant every to in end + 1..=sheets.size {
-      not is_usable[to] or span(start, to, sheets, sizes) > most.units
-    }
-
     thickness += sizes.of_sheet(sheets[start])
     while end > start and (thickness > most or not is_usable[end]) {
       invariant start <= end <= sheets.size and thickness.units == span(start, end, sheets, sizes)
+
+      // Each end that's passed over is unusable, or out of reach.
       invariant every to in end + 1..=sheets.size {
         not is_usable[to] or span(start, to, sheets, sizes) > most.units
       }

@@ -304,7 +304,6 @@ proof fn later_chapters_can_finish(
 
   if at < chapters.size {
     block_lies_between_ends(chapters, at, sheets)
-    if at + 1 < chapters.size { block_lies_between_ends(chapters, at + 1, sheets) }
     later_chapters_can_finish(chapters, at + 1, sheets, sizes)
   }
 }
