@@ -2,11 +2,9 @@
 import shlex
 import system
 import server/scenarios { CommandResult, run_command, write_file }
+import ./examples
 import ./samples { Cents, OrderSample, Sample, Stock }
 
-const example_thesis: [u8] = embed "../example/thesis.txt"
-const example_bindery: [u8] = embed "../example/bindery.json"
-const example_order: [u8] = embed "../example/order.json"
 const cloth = "thesis.txt bindery.json --paper bond --cover cloth"
 const card = "thesis.txt bindery.json --paper bond --cover card"
 const cotton = "thesis.txt bindery.json --paper cotton --cover cloth"
@@ -14,8 +12,10 @@ const short_thesis = "1-3\n4-6 chapter\n7 color\n8 foldout color\n9-10 chapter\n
 const one_sided_field = `, "one_sided": {"black": 0.08, "color": 0.5}`
 
 fn with_tool(scene: fn()) {
-  files = [("thesis.txt", example_thesis), ("bindery.json", example_bindery)]
-  scenarios.run(main, autostart: false, files: files, scene)
+  thesis = examples.page_list()
+  prices = examples.price_list()
+  on_disk = [("thesis.txt", thesis.bytes), ("bindery.json", prices.bytes)]
+  scenarios.run(main, autostart: false, files: on_disk, scene)
 }
 
 fn failure(exit_code: u8, message: Str) -> CommandResult {
@@ -77,7 +77,7 @@ test "--sheets lists each volume's sheets before the quote" with scenarios {
     """
   with_tool(() => {
     write_file("thesis.txt", "1 chapter\n2 color\n3\n4 chapter\n5 foldout\n")
-    write_file("bindery.json", example_bindery.replace(": 30,", ": 5.6,"))
+    write_file("bindery.json", examples.price_list_with(": 30,", ": 5.6,"))
     expect run_command("{cloth} --sheets")
       == CommandResult { stdout: "{plan}\n\n{run_command(cloth).stdout}" }
   })
@@ -117,7 +117,7 @@ test "one-sided prices are paid by a one-sided copy's paper, and nothing else" w
     expect two_sided.stdout.contains("6 sheets, 2 blank sides")
     expect two_sided.stdout.ends_with(" 14.73\n")
 
-    write_file("bindery.json", example_bindery.replace("0.75", "0.75" + one_sided_field))
+    write_file("bindery.json", examples.price_list_with("0.75", "0.75" + one_sided_field))
     expect run_command("{card} --one-sided") == CommandResult { stdout: "{expected}\n" }
     expect run_command(card) == two_sided
   })
@@ -125,7 +125,7 @@ test "one-sided prices are paid by a one-sided copy's paper, and nothing else" w
 
 test "one-sided prices on the foldout exit with 2" with scenarios {
   with_tool(() => {
-    write_file("bindery.json", example_bindery.replace("2.5", "2.5" + one_sided_field))
+    write_file("bindery.json", examples.price_list_with("2.5", "2.5" + one_sided_field))
     expect run_command(card) == failure(2, "bindery.json: foldout: can't have one_sided prices")
   })
 }
@@ -166,7 +166,7 @@ test "--no-color with --one-sided charges the one-sided black rate" with scenari
     """
   with_tool(() => {
     write_file("thesis.txt", short_thesis)
-    write_file("bindery.json", example_bindery.replace("0.75", "0.75" + one_sided_field))
+    write_file("bindery.json", examples.price_list_with("0.75", "0.75" + one_sided_field))
     expect run_command("{card} --no-color --one-sided") == CommandResult { stdout: "{expected}\n" }
   })
 }
@@ -229,7 +229,7 @@ test "a title sheet costs what the copy's other black-and-white sheets do" with 
     Each copy                             208.20
     Total for 1 copy                      208.20
     """
-  prices = example_bindery.replace("1.1", `1.1, "one_sided": {"black": 0.2, "color": 0.9}`)
+  prices = examples.price_list_with("1.1", `1.1, "one_sided": {"black": 0.2, "color": 0.9}`)
   with_tool(() => {
     write_file("bindery.json", prices)
     expect run_command("{cotton} --one-sided --title-sheets")
@@ -299,7 +299,7 @@ test "a page list that can't be read exits with 2" with scenarios {
 test "a mistake in the price list or the options exits with 2" with scenarios {
   with_tool(() => {
     expect run_command("{cloth} --copies 0").exit_code == 2
-    write_file("bindery.json", example_bindery.replace("9.5", "-9.5"))
+    write_file("bindery.json", examples.price_list_with("9.5", "-9.5"))
     expect run_command(cloth) == failure(2, "bindery.json: covers.card.price: can't be negative")
   })
 }
@@ -344,9 +344,7 @@ test "an order that the bindery can't make exits with 1" with scenarios {
   })
 }
 
-fn with_maximum(millimeters: Str) -> List<u8> {
-  example_bindery.replace(": 30,", ": {millimeters},")
-}
+fn with_maximum(millimeters: Str) -> Text { examples.price_list_with(": 30,", ": {millimeters},") }
 
 const no_room = "the cover is 5.000 mm thick, and leaves no room for pages: the binder's maximum is"
 
@@ -368,7 +366,7 @@ test "a cover as thick as the maximum is blamed, and a thinner one isn't" with s
 test "a set whose cover leaves no room is named before the cover is blamed" with scenarios {
   with_tool(() => {
     write_file("bindery.json", with_maximum("4"))
-    write_file("order.json", example_order)
+    write_file("order.json", examples.order())
     expect run_command(with_order) == failure(1, "Archive: {no_room} 4.000 mm")
   })
 }
@@ -501,8 +499,8 @@ test "the spine is quoted just as it was typed, or else refused as not UTF-8" (
   typed = concat([before, middle, after]).filter(byte => byte != 0)
   expected = if typed.utf8() is some(spine) {
     order = quotes.Order { paper: "bond", cover: "cloth", spine }
-    thesis = pages.parse(example_thesis.utf8_lossy())
-    quoted = quotes.quote(thesis, bindery.parse(example_bindery.utf8_lossy()), order)
+    thesis = pages.parse(examples.page_list())
+    quoted = quotes.quote(thesis, examples.prices(), order)
     CommandResult { stdout: report.summary(quoted, order) }
   } else {
     failure(2, "--spine: it isn't UTF-8 text")
@@ -693,9 +691,9 @@ const composed = "verg\u{e9}"
 const decomposed = "verge\u{301}"
 
 // The example price list, with more papers that are just like cotton.
-fn with_papers(names: [Str]) -> List<u8> {
+fn with_papers(names: [Str]) -> Text {
   added = names.map(name => "\"{name}\": " + `{"thickness_mm": 0.16, "black": 0.3, "color": 1.1}, `)
-  example_bindery.replace(`"cotton"`, added.join("") + `"cotton"`)
+  examples.price_list_with(`"cotton"`, added.join("") + `"cotton"`)
 }
 
 test "a paper is found however its accent was typed, but not with a capital" with scenarios {
@@ -787,7 +785,7 @@ test "each option that the help lists is refused the second time" with scenarios
 
 test "a value or a file's name isn't taken for a repeated option" with scenarios {
   with_tool(() => {
-    write_file("--cover", example_thesis)
+    write_file("--cover", examples.page_list())
     expect run_command("{card} --spine=--paper").stdout.contains("  Spine: --paper\n")
     expect run_command("{card} --spine card").stdout.contains("  Spine: card\n")
     expect run_command("--paper bond --cover card -- --cover bindery.json") == run_command(card)

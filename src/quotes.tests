@@ -1,15 +1,15 @@
-import ./bindery as price_list { NotOffered }
+import ./bindery { Cover, NotOffered }
 import ./charges { Item }
+import ./examples
 import ./money
 import ./pages
 import ./samples { Marks, Sample }
 import ./volumes { ChapterTooThick }
 
-const example: [u8] = embed "../example/bindery.json"
 const cloth = Order { paper: "bond", cover: "cloth" }
 
 fn quote_for(page_list: Str, order: Order) -> Quote {
-  quote(pages.parse(page_list), price_list.parse(example.utf8_lossy()), order)
+  quote(pages.parse(page_list), examples.prices(), order)
 }
 
 fn quantity_of(quoted: Quote, item: Item) -> Int {
@@ -245,8 +245,8 @@ test "a book that's too thick is refused for what the student would have to chan
 test "any pages and prices give a quote or a refusal, without a panic" (
   thesis: List<Page>,
   prices: Bindery,
-  paper: price_list.Paper,
-  cover: price_list.Cover,
+  paper: Paper,
+  cover: Cover,
   copies: Copies,
   spine: Text,
   one_sided: Bool,
