@@ -3,7 +3,8 @@ import shlex
 import system
 import server/scenarios { CommandResult, run_command, write_file }
 import ./examples
-import ./samples { Cents, OrderSample, Sample, Stock }
+import ./sample_files { order_file_of, page_list_of, price_list_of }
+import ./samples { OrderSample, Sample }
 
 const cloth = "thesis.txt bindery.json --paper bond --cover cloth"
 const card = "thesis.txt bindery.json --paper bond --cover card"
@@ -409,60 +410,6 @@ test "an empty thesis, or a price that's too large, exits with 1" with scenarios
   })
 }
 
-// Puts each run of pages with the same marks on one line, as a range.
-fn page_list_of(sample: Sample, line_break: Str) -> Text {
-  var text = "", first = 1
-  for index, chapter in sample.chapters {
-    for run_index, run in chapter.chunks_by(marks => marks) {
-      text.add(if run.size == 1 { "{first}" } else { "{first}-{first + run.size - 1}" })
-      if run_index == 0 and (index > 0 or not sample.has_front_matter) { text.add(" chapter") }
-      if run[0].is_color { text.add(" color") }
-      if run[0].is_foldout { text.add("\tfoldout") }
-      text.add("  # not 99 color{line_break}")
-      first += run.size
-    }
-  }
-
-  text
-}
-
-fn hundredths(number: Int) -> Text { "{number / 100}.{(number % 100).zero_pad(2)}" }
-fn thousandths(number: Int) -> Text { "{number / 1000}.{(number % 1000).zero_pad(3)}" }
-
-fn json_of(stock: Stock, one_sided_prices: (Cents, Cents)? = none) -> Text {
-  one_sided = if one_sided_prices is some((black, color)) {
-    "\"one_sided\": \{\"black\": {hundredths(black)}, \"color\": {hundredths(color)}}, "
-  } else {
-    ""
-  }
-
-  "\{\"thickness_mm\": {thousandths(stock.microns)}, {one_sided}"
-    + "\"black\": {hundredths(stock.black)}, \"color\": {hundredths(stock.color)}}"
-}
-
-// This is written by hand, since json.encode would share any mistake with the reader.
-fn price_list_of(sample: Sample) -> Text {
-  tiers = sample.tiers.map(((copies, off)) => {
-    "\{\"min_copies\": {copies}, \"percent\": {hundredths(off)}}"
-  })
-
-  (percent, fee) = sample.rush else (5_000, 1_500)
-  """
-    \{
-      "max_thickness_mm": {thousandths(sample.max_microns())},
-      "papers": \{ "bond": {json_of(sample.paper, sample.one_sided_prices)} },
-      "foldout": {json_of(sample.foldout)},
-      "covers": \{ "cloth": \{
-        "thickness_mm": {thousandths(sample.cover_microns)},
-        "price": {hundredths(sample.cover_price)}
-      } },
-      "lettering_per_character": {hundredths(sample.character_price)},
-      "discounts": [{tiers.join(", ")}],
-      "rush": \{ "fast": \{ "percent": {hundredths(percent)}, "per_order": {hundredths(fee)} } }
-    }
-    """
-}
-
 table LineBreak | text: Str {
   unix          | "\n"
   windows       | "\r\n"
@@ -801,20 +748,12 @@ test "paper and cover are required without --order" with scenarios {
 }
 
 test "the command prints the library's quote for any order" (order: OrderSample) with scenarios {
-  ordered = order.sets()
-  entries = ordered.map(set => {
-    "\{\"name\": \"{set.name}\", \"paper\": \"bond\", \"cover\": \"cloth\", "
-      + "\"copies\": {set.copies}, \"spine\": {json.quote(set.spine)}, "
-      + "\"one_sided\": {set.one_sided}, \"no_color\": {set.no_color}, "
-      + "\"title_sheets\": {set.title_sheets}}"
-  })
-
-  quoted = orders.quote(order.base.thesis(), order.bindery(), ordered, order.base.order().rush)
+  quoted = orders.quote(order.base.thesis(), order.bindery(), order.sets(), order.base.order().rush)
   rush = if order.base.rush is none { "" } else { "--rush fast" }
   with_tool(() => {
     write_file("thesis.txt", page_list_of(order.base, "\n"))
     write_file("bindery.json", price_list_of(order.thickest()))
-    write_file("order.json", "[{entries.join(", ")}]")
+    write_file("order.json", order_file_of(order))
     expect run_command("{with_order} --sheets {rush}")
       == CommandResult { stdout: report.order_summary(quoted, with_sheets: true) }
   })

@@ -3,6 +3,7 @@ import ./charges { Item }
 import ./examples
 import ./money
 import ./pages
+import ./sample_files { thousandths }
 import ./samples { Marks, Sample }
 import ./volumes { ChapterTooThick }
 
@@ -126,7 +127,7 @@ test "an order that can't be made is refused" {
 
 // Returns the fewest volumes that the sample can have, and the least that the thickest can measure.
 // It tries every place where the last volume could start, for each number of volumes in turn.
-fn best_division(sample: Sample) -> (Int, Int) {
+fn volume_count_and_thickest(sample: Sample) -> (Int, Int) {
   chapters = sample.chapter_microns()
   var thickest =
     List.filled_by(chapters.size + 1, end => sample.cover_microns + chapters[..end].sum())
@@ -147,7 +148,7 @@ fn best_division(sample: Sample) -> (Int, Int) {
 // The claims are only as right as their spec functions, and this shares nothing with those.
 test "any order is quoted as a plain model works it out" (sample: Sample) {
   quoted = quote(sample.thesis(), sample.bindery(), sample.order())
-  (count, thickest) = best_division(sample)
+  (count, thickest) = volume_count_and_thickest(sample)
   expect quoted.volumes.size == count
   expect quoted.volumes.map(volume => volume.thickness.units).max() == thickest
 
@@ -199,14 +200,12 @@ test "a chapter that just fits is quoted, and one that's a micron too thick is r
   }
 }
 
-fn in_mm(microns: Int) -> Text { "{microns / 1000}.{(microns % 1000).zero_pad(3)} mm" }
-
 // Returns what the student should be told if the binder's maximum is too low for the sample.
 fn refusal_for(sample: Sample, maximum: Int) -> Text {
-  limit = "the binder's maximum is {in_mm(maximum)}"
+  limit = "the binder's maximum is {thousandths(maximum)} mm"
   cover = sample.cover_microns
   if cover >= maximum {
-    return "the cover is {in_mm(cover)} thick, and leaves no room for pages: {limit}"
+    return "the cover is {thousandths(cover)} mm thick, and leaves no room for pages: {limit}"
   }
 
   chapters = sample.chapter_microns()
@@ -214,9 +213,9 @@ fn refusal_for(sample: Sample, maximum: Int) -> Text {
     title = if at > 0 { sample.title_microns() } else { 0 }
     if cover + chapters[..at].sum() + paper > maximum and cover + title + paper > maximum {
       before = sample.chapters[..at].sum(chapter => chapter.size)
-      sheet = if title > 0 { " with its {in_mm(title)} title sheet" } else { "" }
+      sheet = if title > 0 { " with its {thousandths(title)} mm title sheet" } else { "" }
       return "pages {before + 1}-{before + sample.chapters[at].size} have no chapter break, and "
-        + "would make a volume {in_mm(cover + title + paper)} thick{sheet}, but {limit}"
+        + "would make a volume {thousandths(cover + title + paper)} mm thick{sheet}, but {limit}"
     }
   }
 

@@ -25,6 +25,10 @@ fn scaled(word: Str, places: Int) -> Int {
   number_in(whole + (fraction else "").pad_end(places, '0'))
 }
 
+fn copies_in_words(copies: Int) -> Text {
+  if copies == 1 { "1 copy" } else { "{copies} copies" }
+}
+
 fn pages_of(volume: Volume) -> List<Page> {
   var found = List<Page>()
   for sheet in volume.contents.sheets {
@@ -123,8 +127,7 @@ test "the printed bill adds up, from its first line to the quote's total" (sampl
     }
   }
 
-  copies = if sample.copies == 1 { "1 copy" } else { "{sample.copies} copies" }
-  expect rows.last() == Row { label: "Total for {copies}", cents: sum }
+  expect rows.last() == Row { label: "Total for {copies_in_words(sample.copies)}", cents: sum }
   expect sum == totals.total.units
 }
 
@@ -170,10 +173,6 @@ test "a control character on the spine isn't sent to the terminal" (sample: Samp
 
 fn order_quote_for(order: OrderSample) -> OrderQuote {
   orders.quote(order.base.thesis(), order.bindery(), order.sets(), order.base.order().rush)
-}
-
-fn copies_in_words(copies: Int) -> Text {
-  if copies == 1 { "1 copy" } else { "{copies} copies" }
 }
 
 test "each set is printed in turn, as its own quote is down to the price of a copy" (
