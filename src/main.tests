@@ -2,25 +2,19 @@
 import shlex
 import system
 import server/scenarios { CommandResult, run_command, write_file }
+import ./command/fixtures {
+  archive_and_mine, bond_and_card, bond_and_cloth, cotton_and_cloth, failure, files,
+  library_and_committee, mine, order_of_sets, short_thesis, with_maximum,
+}
 import ./examples
 import ./sample_files { order_file_of, page_list_of, price_list_of }
 import ./samples { OrderSample, Sample }
-
-const cloth = "thesis.txt bindery.json --paper bond --cover cloth"
-const card = "thesis.txt bindery.json --paper bond --cover card"
-const cotton = "thesis.txt bindery.json --paper cotton --cover cloth"
-const short_thesis = "1-3\n4-6 chapter\n7 color\n8 foldout color\n9-10 chapter\n"
-const one_sided_field = `, "one_sided": {"black": 0.08, "color": 0.5}`
 
 fn with_tool(scene: fn()) {
   thesis = examples.page_list()
   prices = examples.price_list()
   on_disk = [("thesis.txt", thesis.bytes), ("bindery.json", prices.bytes)]
   scenarios.run(main, autostart: false, files: on_disk, scene)
-}
-
-fn failure(exit_code: u8, message: Str) -> CommandResult {
-  CommandResult { exit_code, stderr: "thesis-quote: {message}\n" }
 }
 
 test "the example is quoted" with scenarios {
@@ -38,7 +32,8 @@ test "the example is quoted" with scenarios {
     Total for 2 copies                    150.82
     """
   with_tool(() => {
-    expect run_command("{cloth} --copies 2 --spine Roy") == CommandResult { stdout: "{expected}\n" }
+    expect run_command("{bond_and_cloth} --copies 2 --spine Roy")
+      == CommandResult { stdout: "{expected}\n" }
   })
 }
 
@@ -63,7 +58,7 @@ test "two volumes are quoted with a discount and a rush" with scenarios {
     Total for 4 copies                    885.96
     """
   with_tool(() => {
-    expect run_command("{cloth.replace("bond", "cotton")} --copies 4 --spine Roy --rush next-day")
+    expect run_command("{cotton_and_cloth} --copies 4 --spine Roy --rush next-day")
       == CommandResult { stdout: "{expected}\n" }
   })
 }
@@ -78,10 +73,15 @@ test "--sheets lists each volume's sheets before the quote" with scenarios {
     """
   with_tool(() => {
     write_file("thesis.txt", "1 chapter\n2 color\n3\n4 chapter\n5 foldout\n")
-    write_file("bindery.json", examples.price_list_with(": 30,", ": 5.6,"))
-    expect run_command("{cloth} --sheets")
-      == CommandResult { stdout: "{plan}\n\n{run_command(cloth).stdout}" }
+    write_file("bindery.json", with_maximum("5.6"))
+    expect run_command("{bond_and_cloth} --sheets")
+      == CommandResult { stdout: "{plan}\n\n{run_command(bond_and_cloth).stdout}" }
   })
+}
+
+// The example price list, with one-sided prices for bond.
+fn with_one_sided_bond() -> Text {
+  examples.price_list_with("0.75", `0.75, "one_sided": {"black": 0.08, "color": 0.5}`)
 }
 
 test "--one-sided puts each page on its own sheet" with scenarios {
@@ -97,7 +97,7 @@ test "--one-sided puts each page on its own sheet" with scenarios {
     """
   with_tool(() => {
     write_file("thesis.txt", short_thesis)
-    expect run_command("{card} --one-sided") == CommandResult { stdout: "{expected}\n" }
+    expect run_command("{bond_and_card} --one-sided") == CommandResult { stdout: "{expected}\n" }
   })
 }
 
@@ -114,20 +114,22 @@ test "one-sided prices are paid by a one-sided copy's paper, and nothing else" w
     """
   with_tool(() => {
     write_file("thesis.txt", short_thesis)
-    two_sided = run_command(card)
+    two_sided = run_command(bond_and_card)
     expect two_sided.stdout.contains("6 sheets, 2 blank sides")
     expect two_sided.stdout.ends_with(" 14.73\n")
 
-    write_file("bindery.json", examples.price_list_with("0.75", "0.75" + one_sided_field))
-    expect run_command("{card} --one-sided") == CommandResult { stdout: "{expected}\n" }
-    expect run_command(card) == two_sided
+    write_file("bindery.json", with_one_sided_bond())
+    expect run_command("{bond_and_card} --one-sided") == CommandResult { stdout: "{expected}\n" }
+    expect run_command(bond_and_card) == two_sided
   })
 }
 
 test "one-sided prices on the foldout exit with 2" with scenarios {
+  prices = examples.price_list_with("2.5", `2.5, "one_sided": {"black": 0.08, "color": 0.5}`)
   with_tool(() => {
-    write_file("bindery.json", examples.price_list_with("2.5", "2.5" + one_sided_field))
-    expect run_command(card) == failure(2, "bindery.json: foldout: can't have one_sided prices")
+    write_file("bindery.json", prices)
+    expect run_command(bond_and_card)
+      == failure(2, "bindery.json: foldout: can't have one_sided prices")
   })
 }
 
@@ -151,7 +153,8 @@ test "--no-color charges the black rate for every sheet and foldout" with scenar
     """
   with_tool(() => {
     write_file("thesis.txt", short_thesis)
-    expect run_command("{card} --no-color --sheets") == CommandResult { stdout: "{expected}\n" }
+    expect run_command("{bond_and_card} --no-color --sheets")
+      == CommandResult { stdout: "{expected}\n" }
   })
 }
 
@@ -167,8 +170,9 @@ test "--no-color with --one-sided charges the one-sided black rate" with scenari
     """
   with_tool(() => {
     write_file("thesis.txt", short_thesis)
-    write_file("bindery.json", examples.price_list_with("0.75", "0.75" + one_sided_field))
-    expect run_command("{card} --no-color --one-sided") == CommandResult { stdout: "{expected}\n" }
+    write_file("bindery.json", with_one_sided_bond())
+    expect run_command("{bond_and_card} --no-color --one-sided")
+      == CommandResult { stdout: "{expected}\n" }
   })
 }
 
@@ -193,7 +197,7 @@ test "--title-sheets adds a sheet and a blank side to volume 2, and bills it" wi
     Total for 4 copies                    887.64
     """
   with_tool(() => {
-    expect run_command("{cotton} --copies 4 --spine Roy --rush next-day --title-sheets")
+    expect run_command("{cotton_and_cloth} --copies 4 --spine Roy --rush next-day --title-sheets")
       == CommandResult { stdout: "{expected}\n" }
   })
 }
@@ -203,15 +207,15 @@ test "--sheets lists a title sheet as the first of its volume" with scenarios {
     + "     2      1  title  blank\n"
     + "     2      2    141    142  chapter\n"
   with_tool(() => {
-    expect run_command("{cotton} --title-sheets --sheets").stdout.contains(rows)
+    expect run_command("{cotton_and_cloth} --title-sheets --sheets").stdout.contains(rows)
   })
 }
 
 test "--title-sheets changes nothing in a copy of one volume" with scenarios {
   options = each("", "--sheets")
   with_tool(() => {
-    titled = run_command("{card} {options} --title-sheets")
-    expect titled == run_command("{card} {options}")
+    titled = run_command("{bond_and_card} {options} --title-sheets")
+    expect titled == run_command("{bond_and_card} {options}")
     expect titled.stdout.contains("pages 1-371, 189 sheets") and titled.stdout.ends_with(" 45.86\n")
   })
 }
@@ -233,10 +237,10 @@ test "a title sheet costs what the copy's other black-and-white sheets do" with 
   prices = examples.price_list_with("1.1", `1.1, "one_sided": {"black": 0.2, "color": 0.9}`)
   with_tool(() => {
     write_file("bindery.json", prices)
-    expect run_command("{cotton} --one-sided --title-sheets")
+    expect run_command("{cotton_and_cloth} --one-sided --title-sheets")
       == CommandResult { stdout: "{expected}\n" }
 
-    two_sided = run_command("{cotton} --title-sheets").stdout
+    two_sided = run_command("{cotton_and_cloth} --title-sheets").stdout
     expect two_sided.contains(" 179 x 0.30 ") and two_sided.ends_with(" 147.50\n")
   })
 }
@@ -247,7 +251,7 @@ const uneven = "1-17\n18-67 chapter\n68-136 chapter\n137-158 chapter\n159-219 ch
 // Returns each volume's pages and sheets, and then the total.
 fn outline_for(page_list: Str, options: Str) -> Text {
   write_file("thesis.txt", page_list)
-  printed = run_command("{cotton} {options}").stdout
+  printed = run_command("{cotton_and_cloth} {options}").stdout
   volumes = printed.lines()
     .filter(line => line.starts_with("Volume"))
     .map(line => { line.words().list()[3..5].join(" ") })
@@ -284,30 +288,32 @@ test "a page list with bare carriage returns is quoted in full" with scenarios {
     """
   with_tool(() => {
     write_file("thesis.txt", "1-5 # x\r6-9 color\r")
-    expect run_command(cloth) == CommandResult { stdout: "{expected}\n" }
+    expect run_command(bond_and_cloth) == CommandResult { stdout: "{expected}\n" }
   })
 }
 
 test "a page list that can't be read exits with 2" with scenarios {
   with_tool(() => {
-    expect run_command(cloth.replace("thesis.txt", "x")) == failure(2, "x: no such file or folder")
+    expect run_command("x bindery.json --paper bond --cover cloth")
+      == failure(2, "x: no such file or folder")
     write_file("thesis.txt", "1-3\n5\n")
-    expect run_command(cloth)
+    expect run_command(bond_and_cloth)
       == failure(2, "thesis.txt: line 2: expected page 4 next, but found page 5")
   })
 }
 
 test "a mistake in the price list or the options exits with 2" with scenarios {
   with_tool(() => {
-    expect run_command("{cloth} --copies 0").exit_code == 2
+    expect run_command("{bond_and_cloth} --copies 0").exit_code == 2
     write_file("bindery.json", examples.price_list_with("9.5", "-9.5"))
-    expect run_command(cloth) == failure(2, "bindery.json: covers.card.price: can't be negative")
+    expect run_command(bond_and_cloth)
+      == failure(2, "bindery.json: covers.card.price: can't be negative")
   })
 }
 
 // Runs the command with these bytes as the wording, as a terminal in any encoding might send them.
 fn run_with_spine(typed: [u8]) -> CommandResult {
-  run_command("{cloth} {shlex.quote("--spine={system.decode_file_name(typed)}")}")
+  run_command("{bond_and_cloth} {shlex.quote("--spine={system.decode_file_name(typed)}")}")
 }
 
 test "a wording that's typed in Latin-1 or Shift JIS exits with 2" with scenarios {
@@ -319,33 +325,32 @@ test "a wording that's typed in Latin-1 or Shift JIS exits with 2" with scenario
 
 test "a spine is printed just as it is without its direction marks" with scenarios {
   with_tool(() => {
-    pasted = run_command("{card} --spine 'כהן\u{200f} 2027'")
-    expect pasted == run_command("{card} --spine 'כהן 2027'")
+    pasted = run_command("{bond_and_card} --spine 'כהן\u{200f} 2027'")
+    expect pasted == run_command("{bond_and_card} --spine 'כהן 2027'")
     expect pasted.stdout.contains(" 7 x 0.35 ") and pasted.stdout.ends_with(" 48.31\n")
-    expect run_command("{card} --spine 'Roy \u{200f} 2027'").stdout.contains("Spine: Roy 2027\n")
-    expect run_command("{card} --spine 'a\u{7}b'").stdout.contains("Spine: a\u{fffd}b\n")
+    expect run_command("{bond_and_card} --spine 'Roy \u{200f} 2027'").stdout
+      .contains("Spine: Roy 2027\n")
+    expect run_command("{bond_and_card} --spine 'a\u{7}b'").stdout.contains("Spine: a\u{fffd}b\n")
   })
 }
 
 test "a direction mark between a letter and its accent adds nothing to the price" with scenarios {
   with_tool(() => {
-    expect run_command("{card} --spine 'Zoe\u{200e}\u{308}'").stdout.contains(" 3 x 0.35 ")
+    expect run_command("{bond_and_card} --spine 'Zoe\u{200e}\u{308}'").stdout.contains(" 3 x 0.35 ")
   })
 }
 
 test "an order that the bindery can't make exits with 1" with scenarios {
   with_tool(() => {
-    expect run_command(cloth.replace("bond", "silk"))
+    expect run_command("{files} --paper silk --cover cloth")
       == failure(1, `the bindery has no paper named "silk" (it offers bond, cotton)`)
     write_file("thesis.txt", "1-501")
-    expect run_command(cloth) == failure(
+    expect run_command(bond_and_cloth) == failure(
       1,
       "pages 1-501 have no chapter break, and would make a volume 30.100 mm thick, but the binder's maximum is 30.000 mm",
     )
   })
 }
-
-fn with_maximum(millimeters: Str) -> Text { examples.price_list_with(": 30,", ": {millimeters},") }
 
 const no_room = "the cover is 5.000 mm thick, and leaves no room for pages: the binder's maximum is"
 
@@ -360,7 +365,7 @@ test "a cover as thick as the maximum is blamed, and a thinner one isn't" with s
   )
   with_tool(() => {
     write_file("bindery.json", with_maximum(maximum))
-    expect run_command(cloth) == failure(1, message)
+    expect run_command(bond_and_cloth) == failure(1, message)
   })
 }
 
@@ -368,20 +373,20 @@ test "a set whose cover leaves no room is named before the cover is blamed" with
   with_tool(() => {
     write_file("bindery.json", with_maximum("4"))
     write_file("order.json", examples.order())
-    expect run_command(with_order) == failure(1, "Archive: {no_room} 4.000 mm")
+    expect run_command(order_of_sets) == failure(1, "Archive: {no_room} 4.000 mm")
   })
 }
 
 test "a refusal mentions a title sheet just when its thickness includes one" with scenarios {
   with_tool(() => {
     write_file("thesis.txt", "1-312\n313-624 chapter")
-    expect run_command("{cotton} --title-sheets") == failure(
+    expect run_command("{cotton_and_cloth} --title-sheets") == failure(
       1,
       "pages 313-624 have no chapter break, and would make a volume 30.120 mm thick with its 0.160 mm title sheet, but the binder's maximum is 30.000 mm",
     )
 
     write_file("thesis.txt", "1-314\n315-320 chapter")
-    expect run_command("{cotton} --title-sheets") == failure(
+    expect run_command("{cotton_and_cloth} --title-sheets") == failure(
       1,
       "pages 1-314 have no chapter break, and would make a volume 30.120 mm thick, but the binder's maximum is 30.000 mm",
     )
@@ -397,16 +402,16 @@ test "each mistake in a page list is explained" with scenarios {
   )
   with_tool(() => {
     write_file("thesis.txt", page_list)
-    expect run_command(cloth) == failure(2, "thesis.txt: line 1: {reason}")
+    expect run_command(bond_and_cloth) == failure(2, "thesis.txt: line 1: {reason}")
   })
 }
 
 test "an empty thesis, or a price that's too large, exits with 1" with scenarios {
   with_tool(() => {
-    expect run_command("{cloth} --copies {Int.max_value()}")
+    expect run_command("{bond_and_cloth} --copies {Int.max_value()}")
       == failure(1, "the price is too large to work out")
     write_file("thesis.txt", "# nothing yet\n")
-    expect run_command(cloth) == failure(1, "the page list has no pages")
+    expect run_command(bond_and_cloth) == failure(1, "the page list has no pages")
   })
 }
 
@@ -431,7 +436,7 @@ test "the command prints the library's quote for any files and options" (
   with_tool(() => {
     write_file("thesis.txt", page_list_of(sample, line_break.text))
     write_file("bindery.json", price_list_of(sample))
-    expect run_command("{cloth} --sheets {options}")
+    expect run_command("{bond_and_cloth} --sheets {options}")
       == CommandResult { stdout: "{report.sheet_plan(quoted)}\n{report.summary(quoted, order)}" }
   })
 }
@@ -455,23 +460,6 @@ test "the spine is quoted just as it was typed, or else refused as not UTF-8" (
 
   with_tool(() => { expect run_with_spine(typed) == expected })
 }
-
-const with_order = "thesis.txt bindery.json --order order.json"
-const mine = `{"name": "Mine", "paper": "cotton", "cover": "cloth"}`
-const library_and_committee = `
-  [
-    {"name": "Library", "paper": "cotton", "cover": "cloth", "spine": "Roy", "one_sided": true},
-    {"name": "Committee", "paper": "bond", "cover": "card", "copies": 2, "no_color": true}
-  ]
-  `
-
-const archive_and_mine = `
-  [
-    {"name": "Archive", "paper": "cotton", "cover": "cloth", "copies": 2, "spine": "Roy",
-      "one_sided": true, "title_sheets": true},
-    {"name": "Mine", "paper": "cotton", "cover": "cloth"}
-  ]
-  `
 
 test "--order quotes unlike sets together" with scenarios {
   expected = """
@@ -508,7 +496,8 @@ test "--order quotes unlike sets together" with scenarios {
   with_tool(() => {
     write_file("thesis.txt", short_thesis)
     write_file("order.json", library_and_committee)
-    expect run_command("{with_order} --rush next-day") == CommandResult { stdout: "{expected}\n" }
+    expect run_command("{order_of_sets} --rush next-day")
+      == CommandResult { stdout: "{expected}\n" }
   })
 }
 
@@ -551,7 +540,7 @@ test "only a set that asks for title sheets has them, and its heading doesn't sa
     """
   with_tool(() => {
     write_file("order.json", archive_and_mine)
-    expect run_command(with_order) == CommandResult { stdout: "{expected}\n" }
+    expect run_command(order_of_sets) == CommandResult { stdout: "{expected}\n" }
   })
 }
 
@@ -570,7 +559,7 @@ test "a single set has its heading and closing table too" with scenarios {
   with_tool(() => {
     write_file("thesis.txt", "1-4\n5-204 chapter\n")
     write_file("order.json", "[{mine}]")
-    expect run_command(with_order) == CommandResult { stdout: "{expected}\n" }
+    expect run_command(order_of_sets) == CommandResult { stdout: "{expected}\n" }
   })
 }
 
@@ -579,13 +568,13 @@ test "a set that can't be quoted is named, and nothing is printed" with scenario
   with_tool(() => {
     write_file("thesis.txt", "1-4\n5-204 chapter\n")
     write_file("order.json", "[{mine}, {archive}]")
-    expect run_command(with_order) == failure(
+    expect run_command(order_of_sets) == failure(
       1,
       "Archive: pages 5-204 have no chapter break, and would make a volume 37.000 mm thick, but the binder's maximum is 30.000 mm",
     )
 
     write_file("order.json", "[{mine.replace("cotton", "silk")}, {archive}]")
-    expect run_command(with_order)
+    expect run_command(order_of_sets)
       == failure(1, `Mine: the bindery has no paper named "silk" (it offers bond, cotton)`)
   })
 }
@@ -593,11 +582,11 @@ test "a set that can't be quoted is named, and nothing is printed" with scenario
 test "a refusal of the whole order names no set" with scenarios {
   with_tool(() => {
     write_file("order.json", library_and_committee.replace("2", "{Int.max_value()}"))
-    expect run_command(with_order) == failure(1, "the price is too large to work out")
-    expect run_command("{with_order} --rush now")
+    expect run_command(order_of_sets) == failure(1, "the price is too large to work out")
+    expect run_command("{order_of_sets} --rush now")
       == failure(1, `the bindery has no rush service named "now" (it offers 3-day, next-day)`)
     write_file("thesis.txt", "")
-    expect run_command(with_order) == failure(1, "the page list has no pages")
+    expect run_command(order_of_sets) == failure(1, "the page list has no pages")
   })
 }
 
@@ -618,7 +607,7 @@ test "a mistake in the order exits with 2" with scenarios {
   )
   with_tool(() => {
     write_file("order.json", order)
-    expect run_command(with_order) == failure(2, "order.json: {reason}")
+    expect run_command(order_of_sets) == failure(2, "order.json: {reason}")
   })
 }
 
@@ -626,10 +615,10 @@ test "a set's name is the same name without its direction marks" with scenarios 
   marked = mine.replace("Mine", "Mine\u{200f}")
   with_tool(() => {
     write_file("order.json", "[{mine}, {marked}]")
-    expect run_command(with_order) == failure(2, "order.json: two sets have the same name")
+    expect run_command(order_of_sets) == failure(2, "order.json: two sets have the same name")
 
     write_file("order.json", "[{marked}]")
-    printed = run_command(with_order).stdout
+    printed = run_command(order_of_sets).stdout
     expect printed.starts_with("Mine: 1 copy, ") and printed.contains("\n\nMine  ")
   })
 }
@@ -648,9 +637,9 @@ test "a paper is found however its accent was typed, but not with a capital" wit
   with_tool(() => {
     write_file("bindery.json", with_papers([listed]))
     write_file("order.json", "[{mine.replace("cotton", typed)}]")
-    expect run_command(cotton.replace("cotton", typed)).stdout.ends_with(" 147.20\n")
-    expect run_command(with_order).stdout.ends_with(" 147.20\n")
-    expect run_command(cotton.replace("cotton", "Verg\u{e9}")) == failure(
+    expect run_command("{files} --paper {typed} --cover cloth").stdout.ends_with(" 147.20\n")
+    expect run_command(order_of_sets).stdout.ends_with(" 147.20\n")
+    expect run_command("{files} --paper Verg\u{e9} --cover cloth") == failure(
       1,
       "the bindery has no paper named \"Verg\u{e9}\" (it offers bond, {listed}, cotton)",
     )
@@ -660,16 +649,16 @@ test "a paper is found however its accent was typed, but not with a capital" wit
 test "a price list with both spellings of a paper exits with 2" with scenarios {
   with_tool(() => {
     write_file("bindery.json", with_papers([composed, decomposed]))
-    expect run_command(cotton)
+    expect run_command(cotton_and_cloth)
       == failure(2, "bindery.json: papers: two names differ only in how an accent was typed")
   })
 }
 
 test "an order that's missing, or isn't UTF-8, exits with 2" with scenarios {
   with_tool(() => {
-    expect run_command(with_order) == failure(2, "order.json: no such file or folder")
+    expect run_command(order_of_sets) == failure(2, "order.json: no such file or folder")
     write_file("order.json", "[{mine}]".bytes.replace("Mine", [0x5a, 0x6f, 0xeb]))
-    expect run_command(with_order) == failure(2, "order.json: it isn't UTF-8 text")
+    expect run_command(order_of_sets) == failure(2, "order.json: it isn't UTF-8 text")
   })
 }
 
@@ -678,7 +667,7 @@ test "--order is refused with any option that a set has, even at its default" wi
     each("--paper bond", "--cover card", "--copies 1", "--spine=", "--one-sided", "--no-color")
   with_tool(() => {
     write_file("order.json", library_and_committee)
-    expect run_command("{with_order} --rush next-day {option}") == failure(
+    expect run_command("{order_of_sets} --rush next-day {option}") == failure(
       2,
       "--order can't be used with --paper, --cover, --copies, --spine, --one-sided or --no-color (see --help)",
     )
@@ -688,23 +677,23 @@ test "--order is refused with any option that a set has, even at its default" wi
 test "--order is refused with --title-sheets" with scenarios {
   with_tool(() => {
     write_file("order.json", archive_and_mine)
-    expect run_command("{with_order} --title-sheets")
+    expect run_command("{order_of_sets} --title-sheets")
       == failure(2, "--order can't be used with --title-sheets (see --help)")
   })
 }
 
 test "an option that's given twice exits with 2, even with the same value" with scenarios {
   (command, repeated): (Text, Text) = each(
-    ("{with_order} --order mine.json", "--order"),
-    ("{card} --spine 'A. Roy' --spine 'PhD 2027'", "--spine"),
-    ("{card} --copies 2 --copies 2", "--copies"),
-    ("{card} --rush next-day --rush=3-day", "--rush"),
-    ("{card} --paper cotton", "--paper"),
-    ("{card} --cover card", "--cover"),
-    ("{card} --one-sided --one-sided", "--one-sided"),
-    ("{card} --no-color --sheets --no-color", "--no-color"),
-    ("{card} --title-sheets --title-sheets", "--title-sheets"),
-    ("--sheets {card} --sheets", "--sheets"),
+    ("{order_of_sets} --order mine.json", "--order"),
+    ("{bond_and_card} --spine 'A. Roy' --spine 'PhD 2027'", "--spine"),
+    ("{bond_and_card} --copies 2 --copies 2", "--copies"),
+    ("{bond_and_card} --rush next-day --rush=3-day", "--rush"),
+    ("{bond_and_card} --paper cotton", "--paper"),
+    ("{bond_and_card} --cover card", "--cover"),
+    ("{bond_and_card} --one-sided --one-sided", "--one-sided"),
+    ("{bond_and_card} --no-color --sheets --no-color", "--no-color"),
+    ("{bond_and_card} --title-sheets --title-sheets", "--title-sheets"),
+    ("--sheets {bond_and_card} --sheets", "--sheets"),
   )
   with_tool(() => {
     write_file("order.json", library_and_committee)
@@ -723,7 +712,7 @@ test "each option that the help lists is refused the second time" with scenarios
       // The help has an option's name, then a word for any value, and then two spaces.
       (name, value) = line.trim().cut_text("  ").0.cut(' ')
       option = if value is none { "{name}" } else { "{name}=1" }
-      others = if name == "--order" { "thesis.txt bindery.json" } else { "{card}" }
+      others = if name == "--order" { "{files}" } else { "{bond_and_card}" }
       expect run_command("{option} {others} {option}")
         == failure(2, "{name} was given twice (see --help)")
     }
@@ -733,17 +722,17 @@ test "each option that the help lists is refused the second time" with scenarios
 test "a value or a file's name isn't taken for a repeated option" with scenarios {
   with_tool(() => {
     write_file("--cover", examples.page_list())
-    expect run_command("{card} --spine=--paper").stdout.contains("  Spine: --paper\n")
-    expect run_command("{card} --spine card").stdout.contains("  Spine: card\n")
-    expect run_command("--paper bond --cover card -- --cover bindery.json") == run_command(card)
+    expect run_command("{bond_and_card} --spine=--paper").stdout.contains("  Spine: --paper\n")
+    expect run_command("{bond_and_card} --spine card").stdout.contains("  Spine: card\n")
+    expect run_command("--paper bond --cover card -- --cover bindery.json")
+      == run_command(bond_and_card)
   })
 }
 
 test "paper and cover are required without --order" with scenarios {
   (given, missing) = each(("", "--paper"), ("--cover card", "--paper"), ("--paper bond", "--cover"))
   with_tool(() => {
-    expect run_command("thesis.txt bindery.json {given}")
-      == failure(2, "{missing} is needed (see --help)")
+    expect run_command("{files} {given}") == failure(2, "{missing} is needed (see --help)")
   })
 }
 
@@ -754,7 +743,7 @@ test "the command prints the library's quote for any order" (order: OrderSample)
     write_file("thesis.txt", page_list_of(order.base, "\n"))
     write_file("bindery.json", price_list_of(order.thickest()))
     write_file("order.json", order_file_of(order))
-    expect run_command("{with_order} --sheets {rush}")
+    expect run_command("{order_of_sets} --sheets {rush}")
       == CommandResult { stdout: report.order_summary(quoted, with_sheets: true) }
   })
 }
