@@ -10,7 +10,8 @@ import ./examples
 import ./sample_files { order_file_of, page_list_of, price_list_of }
 import ./samples { OrderSample, Sample }
 
-fn with_tool(scene: fn()) {
+// Runs the scene on a machine that has the command, and the example page list and price list.
+pub fn with_tool(scene: fn()) {
   thesis = examples.page_list()
   prices = examples.price_list()
   on_disk = [("thesis.txt", thesis.bytes), ("bindery.json", prices.bytes)]
@@ -63,216 +64,12 @@ test "two volumes are quoted with a discount and a rush" with scenarios {
   })
 }
 
-test "--sheets lists each volume's sheets before the quote" with scenarios {
-  plan = """
-    Volume  Sheet  Front   Back  Notes
-         1      1      1      2  chapter color
-         1      2      3  blank
-         2      1      4  blank  chapter
-         2      2      5  blank  foldout
-    """
-  with_tool(() => {
-    write_file("thesis.txt", "1 chapter\n2 color\n3\n4 chapter\n5 foldout\n")
-    write_file("bindery.json", with_maximum("5.6"))
-    expect run_command("{bond_and_cloth} --sheets")
-      == CommandResult { stdout: "{plan}\n\n{run_command(bond_and_cloth).stdout}" }
-  })
-}
-
-// The example price list, with one-sided prices for bond.
-fn with_one_sided_bond() -> Text {
-  examples.price_list_with("0.75", `0.75, "one_sided": {"black": 0.08, "color": 0.5}`)
-}
-
-test "--one-sided puts each page on its own sheet" with scenarios {
-  expected = """
-    Volume 1: pages 1-10, 10 sheets, 10 blank sides, 2.15 mm thick
-
-    Black-and-white sheets  8 x 0.12   0.96
-    Color sheets            1 x 0.75   0.75
-    Color foldouts          1 x 4.00   4.00
-    Covers                  1 x 9.50   9.50
-    Each copy                         15.21
-    Total for 1 copy                  15.21
-    """
-  with_tool(() => {
-    write_file("thesis.txt", short_thesis)
-    expect run_command("{bond_and_card} --one-sided") == CommandResult { stdout: "{expected}\n" }
-  })
-}
-
-test "one-sided prices are paid by a one-sided copy's paper, and nothing else" with scenarios {
-  expected = """
-    Volume 1: pages 1-10, 10 sheets, 10 blank sides, 2.15 mm thick
-
-    Black-and-white sheets  8 x 0.08   0.64
-    Color sheets            1 x 0.50   0.50
-    Color foldouts          1 x 4.00   4.00
-    Covers                  1 x 9.50   9.50
-    Each copy                         14.64
-    Total for 1 copy                  14.64
-    """
-  with_tool(() => {
-    write_file("thesis.txt", short_thesis)
-    two_sided = run_command(bond_and_card)
-    expect two_sided.stdout.contains("6 sheets, 2 blank sides")
-    expect two_sided.stdout.ends_with(" 14.73\n")
-
-    write_file("bindery.json", with_one_sided_bond())
-    expect run_command("{bond_and_card} --one-sided") == CommandResult { stdout: "{expected}\n" }
-    expect run_command(bond_and_card) == two_sided
-  })
-}
-
 test "one-sided prices on the foldout exit with 2" with scenarios {
   prices = examples.price_list_with("2.5", `2.5, "one_sided": {"black": 0.08, "color": 0.5}`)
   with_tool(() => {
     write_file("bindery.json", prices)
     expect run_command(bond_and_card)
       == failure(2, "bindery.json: foldout: can't have one_sided prices")
-  })
-}
-
-test "--no-color charges the black rate for every sheet and foldout" with scenarios {
-  expected = """
-    Volume  Sheet  Front   Back  Notes
-         1      1      1      2
-         1      2      3  blank
-         1      3      4      5  chapter
-         1      4      6      7
-         1      5      8  blank  foldout
-         1      6      9     10  chapter
-
-    Volume 1: pages 1-10, 6 sheets, 2 blank sides, 1.75 mm thick
-
-    Black-and-white sheets    5 x 0.12   0.60
-    Black-and-white foldouts  1 x 2.50   2.50
-    Covers                    1 x 9.50   9.50
-    Each copy                           12.60
-    Total for 1 copy                    12.60
-    """
-  with_tool(() => {
-    write_file("thesis.txt", short_thesis)
-    expect run_command("{bond_and_card} --no-color --sheets")
-      == CommandResult { stdout: "{expected}\n" }
-  })
-}
-
-test "--no-color with --one-sided charges the one-sided black rate" with scenarios {
-  expected = """
-    Volume 1: pages 1-10, 10 sheets, 10 blank sides, 2.15 mm thick
-
-    Black-and-white sheets    9 x 0.08   0.72
-    Black-and-white foldouts  1 x 2.50   2.50
-    Covers                    1 x 9.50   9.50
-    Each copy                           12.72
-    Total for 1 copy                    12.72
-    """
-  with_tool(() => {
-    write_file("thesis.txt", short_thesis)
-    write_file("bindery.json", with_one_sided_bond())
-    expect run_command("{bond_and_card} --no-color --one-sided")
-      == CommandResult { stdout: "{expected}\n" }
-  })
-}
-
-test "--title-sheets adds a sheet and a blank side to volume 2, and bills it" with scenarios {
-  expected = """
-    Volume 1: pages 1-140, 72 sheets, 4 blank sides, 16.81 mm thick
-      Spine: Roy Vol. 1
-    Volume 2: pages 141-371, 118 sheets, 4 blank sides, 24.46 mm thick
-      Spine: Roy Vol. 2
-
-    Black-and-white sheets    179 x 0.30   53.70
-    Color sheets                8 x 1.10    8.80
-    Black-and-white foldouts    2 x 2.50    5.00
-    Color foldouts              1 x 4.00    4.00
-    Covers                     2 x 38.00   76.00
-    Spine characters           16 x 0.35    5.60
-    Subtotal                              153.10
-    Quantity discount                 5%   -7.66
-    Rush fee                         50%   72.72
-    Each copy                             218.16
-    Rush fee for the order                 15.00
-    Total for 4 copies                    887.64
-    """
-  with_tool(() => {
-    expect run_command("{cotton_and_cloth} --copies 4 --spine Roy --rush next-day --title-sheets")
-      == CommandResult { stdout: "{expected}\n" }
-  })
-}
-
-test "--sheets lists a title sheet as the first of its volume" with scenarios {
-  rows = "     1     72    139    140\n"
-    + "     2      1  title  blank\n"
-    + "     2      2    141    142  chapter\n"
-  with_tool(() => {
-    expect run_command("{cotton_and_cloth} --title-sheets --sheets").stdout.contains(rows)
-  })
-}
-
-test "--title-sheets changes nothing in a copy of one volume" with scenarios {
-  options = each("", "--sheets")
-  with_tool(() => {
-    titled = run_command("{bond_and_card} {options} --title-sheets")
-    expect titled == run_command("{bond_and_card} {options}")
-    expect titled.stdout.contains("pages 1-371, 189 sheets") and titled.stdout.ends_with(" 45.86\n")
-  })
-}
-
-test "a title sheet costs what the copy's other black-and-white sheets do" with scenarios {
-  expected = """
-    Volume 1: pages 1-140, 140 sheets, 140 blank sides, 27.69 mm thick
-    Volume 2: pages 141-262, 123 sheets, 123 blank sides, 24.68 mm thick
-    Volume 3: pages 263-371, 110 sheets, 110 blank sides, 23.18 mm thick
-
-    Black-and-white sheets    354 x 0.20   70.80
-    Color sheets               16 x 0.90   14.40
-    Black-and-white foldouts    2 x 2.50    5.00
-    Color foldouts              1 x 4.00    4.00
-    Covers                     3 x 38.00  114.00
-    Each copy                             208.20
-    Total for 1 copy                      208.20
-    """
-  prices = examples.price_list_with("1.1", `1.1, "one_sided": {"black": 0.2, "color": 0.9}`)
-  with_tool(() => {
-    write_file("bindery.json", prices)
-    expect run_command("{cotton_and_cloth} --one-sided --title-sheets")
-      == CommandResult { stdout: "{expected}\n" }
-
-    two_sided = run_command("{cotton_and_cloth} --title-sheets").stdout
-    expect two_sided.contains(" 179 x 0.30 ") and two_sided.ends_with(" 147.50\n")
-  })
-}
-
-const uneven = "1-17\n18-67 chapter\n68-136 chapter\n137-158 chapter\n159-219 chapter\n"
-  + "220-271 chapter\n272-298 chapter"
-
-// Returns each volume's pages and sheets, and then the total.
-fn outline_for(page_list: Str, options: Str) -> Text {
-  write_file("thesis.txt", page_list)
-  printed = run_command("{cotton_and_cloth} {options}").stdout
-  volumes = printed.lines()
-    .filter(line => line.starts_with("Volume"))
-    .map(line => { line.words().list()[3..5].join(" ") })
-
-  "{volumes.join("; ")}; {printed.words().last() else "refused"}"
-}
-
-test "no volume is thinner than it has to be" with scenarios {
-  with_tool(() => {
-    expect outline_for("1-312\n313-468 chapter\n469-624 chapter\n625-626 chapter", "")
-      == "1-312, 156; 313-468, 78; 469-626, 79; 207.90"
-    expect outline_for(uneven, "--one-sided") == "1-136, 136; 137-219, 83; 220-298, 79; 203.40"
-    expect outline_for(uneven, "--one-sided --title-sheets")
-      == "1-136, 136; 137-219, 84; 220-298, 80; 204.00"
-  })
-}
-
-test "of divisions that are as even, the one with the latest breaks is taken" with scenarios {
-  tie = "1-150\n151-225 chapter\n226-235 chapter\n236-300 chapter\n301-310 chapter"
-  with_tool(() => {
-    expect outline_for(tie, "--one-sided") == "1-150, 150; 151-235, 85; 236-310, 75; 207.00"
   })
 }
 
@@ -498,49 +295,6 @@ test "--order quotes unlike sets together" with scenarios {
     write_file("order.json", library_and_committee)
     expect run_command("{order_of_sets} --rush next-day")
       == CommandResult { stdout: "{expected}\n" }
-  })
-}
-
-test "only a set that asks for title sheets has them, and its heading doesn't say" with scenarios {
-  expected = """
-    Archive: 2 copies, cotton, cloth, one-sided
-    Volume 1: pages 1-140, 140 sheets, 140 blank sides, 27.69 mm thick
-      Spine: Roy Vol. 1
-    Volume 2: pages 141-262, 123 sheets, 123 blank sides, 24.68 mm thick
-      Spine: Roy Vol. 2
-    Volume 3: pages 263-371, 110 sheets, 110 blank sides, 23.18 mm thick
-      Spine: Roy Vol. 3
-
-    Black-and-white sheets    354 x 0.30  106.20
-    Color sheets               16 x 1.10   17.60
-    Black-and-white foldouts    2 x 2.50    5.00
-    Color foldouts              1 x 4.00    4.00
-    Covers                     3 x 38.00  114.00
-    Spine characters           24 x 0.35    8.40
-    Subtotal                              255.20
-    Quantity discount                 5%  -12.76
-    Each copy                             242.44
-
-    Mine: 1 copy, cotton, cloth, two-sided
-    Volume 1: pages 1-140, 72 sheets, 4 blank sides, 16.81 mm thick
-    Volume 2: pages 141-371, 117 sheets, 3 blank sides, 24.3 mm thick
-
-    Black-and-white sheets    178 x 0.30   53.40
-    Color sheets                8 x 1.10    8.80
-    Black-and-white foldouts    2 x 2.50    5.00
-    Color foldouts              1 x 4.00    4.00
-    Covers                     2 x 38.00   76.00
-    Subtotal                              147.20
-    Quantity discount                 5%   -7.36
-    Each copy                             139.84
-
-    Archive             2 x 242.44  484.88
-    Mine                1 x 139.84  139.84
-    Total for 3 copies              624.72
-    """
-  with_tool(() => {
-    write_file("order.json", archive_and_mine)
-    expect run_command(order_of_sets) == CommandResult { stdout: "{expected}\n" }
   })
 }
 

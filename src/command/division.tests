@@ -1,0 +1,35 @@
+// Where the volumes break.
+import server/scenarios { run_command, write_file }
+import ../main { with_tool }
+import ./fixtures { cotton_and_cloth }
+
+const uneven = "1-17\n18-67 chapter\n68-136 chapter\n137-158 chapter\n159-219 chapter\n"
+  + "220-271 chapter\n272-298 chapter"
+
+// Returns each volume's pages and sheets, and then the total.
+fn outline_for(page_list: Str, options: Str) -> Text {
+  write_file("thesis.txt", page_list)
+  printed = run_command("{cotton_and_cloth} {options}").stdout
+  volumes = printed.lines()
+    .filter(line => line.starts_with("Volume"))
+    .map(line => { line.words().list()[3..5].join(" ") })
+
+  "{volumes.join("; ")}; {printed.words().last() else "refused"}"
+}
+
+test "no volume is thinner than it has to be" with scenarios {
+  with_tool(() => {
+    expect outline_for("1-312\n313-468 chapter\n469-624 chapter\n625-626 chapter", "")
+      == "1-312, 156; 313-468, 78; 469-626, 79; 207.90"
+    expect outline_for(uneven, "--one-sided") == "1-136, 136; 137-219, 83; 220-298, 79; 203.40"
+    expect outline_for(uneven, "--one-sided --title-sheets")
+      == "1-136, 136; 137-219, 84; 220-298, 80; 204.00"
+  })
+}
+
+test "of divisions that are as even, the one with the latest breaks is taken" with scenarios {
+  tie = "1-150\n151-225 chapter\n226-235 chapter\n236-300 chapter\n301-310 chapter"
+  with_tool(() => {
+    expect outline_for(tie, "--one-sided") == "1-150, 150; 151-235, 85; 236-310, 75; 207.00"
+  })
+}
