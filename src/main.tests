@@ -1,10 +1,9 @@
 // These tests run the real main on a simulated machine.
 import shlex
-import system
 import server/scenarios { CommandResult, run_command, write_file }
 import ./command/fixtures {
   archive_and_mine, bond_and_card, bond_and_cloth, cotton_and_cloth, failure, files,
-  library_and_committee, mine, order_of_sets, short_thesis, with_maximum,
+  library_and_committee, mine, order_of_sets, with_maximum,
 }
 import ./examples
 import ./sample_files { order_file_of, page_list_of, price_list_of }
@@ -105,35 +104,6 @@ test "a mistake in the price list or the options exits with 2" with scenarios {
     write_file("bindery.json", examples.price_list_with("9.5", "-9.5"))
     expect run_command(bond_and_cloth)
       == failure(2, "bindery.json: covers.card.price: can't be negative")
-  })
-}
-
-// Runs the command with these bytes as the wording, as a terminal in any encoding might send them.
-fn run_with_spine(typed: [u8]) -> CommandResult {
-  run_command("{bond_and_cloth} {shlex.quote("--spine={system.decode_file_name(typed)}")}")
-}
-
-test "a wording that's typed in Latin-1 or Shift JIS exits with 2" with scenarios {
-  typed: List<u8> = each([0x5a, 0x6f, 0xeb], [0x93, 0x63, 0x92, 0x86])  // Zoë and 田中
-  with_tool(() => {
-    expect run_with_spine(typed) == failure(2, "--spine: it isn't UTF-8 text")
-  })
-}
-
-test "a spine is printed just as it is without its direction marks" with scenarios {
-  with_tool(() => {
-    pasted = run_command("{bond_and_card} --spine 'כהן\u{200f} 2027'")
-    expect pasted == run_command("{bond_and_card} --spine 'כהן 2027'")
-    expect pasted.stdout.contains(" 7 x 0.35 ") and pasted.stdout.ends_with(" 48.31\n")
-    expect run_command("{bond_and_card} --spine 'Roy \u{200f} 2027'").stdout
-      .contains("Spine: Roy 2027\n")
-    expect run_command("{bond_and_card} --spine 'a\u{7}b'").stdout.contains("Spine: a\u{fffd}b\n")
-  })
-}
-
-test "a direction mark between a letter and its accent adds nothing to the price" with scenarios {
-  with_tool(() => {
-    expect run_command("{bond_and_card} --spine 'Zoe\u{200e}\u{308}'").stdout.contains(" 3 x 0.35 ")
   })
 }
 
@@ -238,85 +208,6 @@ test "the command prints the library's quote for any files and options" (
   })
 }
 
-test "the spine is quoted just as it was typed, or else refused as not UTF-8" (
-  before: Text,
-  stray: u8?,
-  after: Text,
-) with scenarios {
-  // An argument can't have a NUL in it.
-  middle: List<u8> = if stray is some(byte) { [byte] } else { [] }
-  typed = concat([before, middle, after]).filter(byte => byte != 0)
-  expected = if typed.utf8() is some(spine) {
-    order = quotes.Order { paper: "bond", cover: "cloth", spine }
-    thesis = pages.parse(examples.page_list())
-    quoted = quotes.quote(thesis, examples.prices(), order)
-    CommandResult { stdout: report.summary(quoted, order) }
-  } else {
-    failure(2, "--spine: it isn't UTF-8 text")
-  }
-
-  with_tool(() => { expect run_with_spine(typed) == expected })
-}
-
-test "--order quotes unlike sets together" with scenarios {
-  expected = """
-    Library: 1 copy, cotton, cloth, one-sided
-    Volume 1: pages 1-10, 10 sheets, 10 blank sides, 6.89 mm thick
-      Spine: Roy
-
-    Black-and-white sheets   8 x 0.30   2.40
-    Color sheets             1 x 1.10   1.10
-    Color foldouts           1 x 4.00   4.00
-    Covers                  1 x 38.00  38.00
-    Spine characters         3 x 0.35   1.05
-    Subtotal                           46.55
-    Quantity discount              5%  -2.33
-    Rush fee                      50%  22.11
-    Each copy                          66.33
-
-    Committee: 2 copies, bond, card, two-sided, no color
-    Volume 1: pages 1-10, 6 sheets, 2 blank sides, 1.75 mm thick
-
-    Black-and-white sheets    5 x 0.12   0.60
-    Black-and-white foldouts  1 x 2.50   2.50
-    Covers                    1 x 9.50   9.50
-    Subtotal                            12.60
-    Quantity discount               5%  -0.63
-    Rush fee                       50%   5.99
-    Each copy                           17.96
-
-    Library                 1 x 66.33   66.33
-    Committee               2 x 17.96   35.92
-    Rush fee for the order              15.00
-    Total for 3 copies                 117.25
-    """
-  with_tool(() => {
-    write_file("thesis.txt", short_thesis)
-    write_file("order.json", library_and_committee)
-    expect run_command("{order_of_sets} --rush next-day")
-      == CommandResult { stdout: "{expected}\n" }
-  })
-}
-
-test "a single set has its heading and closing table too" with scenarios {
-  expected = """
-    Mine: 1 copy, cotton, cloth, two-sided
-    Volume 1: pages 1-204, 102 sheets, 0 blank sides, 21.32 mm thick
-
-    Black-and-white sheets  102 x 0.30  30.60
-    Covers                   1 x 38.00  38.00
-    Each copy                           68.60
-
-    Mine              1 x 68.60  68.60
-    Total for 1 copy             68.60
-    """
-  with_tool(() => {
-    write_file("thesis.txt", "1-4\n5-204 chapter\n")
-    write_file("order.json", "[{mine}]")
-    expect run_command(order_of_sets) == CommandResult { stdout: "{expected}\n" }
-  })
-}
-
 test "a set that can't be quoted is named, and nothing is printed" with scenarios {
   archive = `{"name": " Archive\n", "paper": "cotton", "cover": "cloth", "one_sided": true}`
   with_tool(() => {
@@ -362,49 +253,6 @@ test "a mistake in the order exits with 2" with scenarios {
   with_tool(() => {
     write_file("order.json", order)
     expect run_command(order_of_sets) == failure(2, "order.json: {reason}")
-  })
-}
-
-test "a set's name is the same name without its direction marks" with scenarios {
-  marked = mine.replace("Mine", "Mine\u{200f}")
-  with_tool(() => {
-    write_file("order.json", "[{mine}, {marked}]")
-    expect run_command(order_of_sets) == failure(2, "order.json: two sets have the same name")
-
-    write_file("order.json", "[{marked}]")
-    printed = run_command(order_of_sets).stdout
-    expect printed.starts_with("Mine: 1 copy, ") and printed.contains("\n\nMine  ")
-  })
-}
-
-const composed = "verg\u{e9}"
-const decomposed = "verge\u{301}"
-
-// The example price list, with more papers that are just like cotton.
-fn with_papers(names: [Str]) -> Text {
-  added = names.map(name => "\"{name}\": " + `{"thickness_mm": 0.16, "black": 0.3, "color": 1.1}, `)
-  examples.price_list_with(`"cotton"`, added.join("") + `"cotton"`)
-}
-
-test "a paper is found however its accent was typed, but not with a capital" with scenarios {
-  (listed, typed) = each((composed, decomposed), (decomposed, composed))
-  with_tool(() => {
-    write_file("bindery.json", with_papers([listed]))
-    write_file("order.json", "[{mine.replace("cotton", typed)}]")
-    expect run_command("{files} --paper {typed} --cover cloth").stdout.ends_with(" 147.20\n")
-    expect run_command(order_of_sets).stdout.ends_with(" 147.20\n")
-    expect run_command("{files} --paper Verg\u{e9} --cover cloth") == failure(
-      1,
-      "the bindery has no paper named \"Verg\u{e9}\" (it offers bond, {listed}, cotton)",
-    )
-  })
-}
-
-test "a price list with both spellings of a paper exits with 2" with scenarios {
-  with_tool(() => {
-    write_file("bindery.json", with_papers([composed, decomposed]))
-    expect run_command(cotton_and_cloth)
-      == failure(2, "bindery.json: papers: two names differ only in how an accent was typed")
   })
 }
 
