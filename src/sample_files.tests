@@ -3,11 +3,17 @@
 import json
 import ./samples { Cents, OrderSample, Sample, Stock }
 
+pub table LineBreak | text: Str {
+  unix              | "\n"
+  windows           | "\r\n"
+  old_mac           | "\r"
+}
+
 fn hundredths(number: Int) -> Text { "{number / 100}.{(number % 100).zero_pad(2)}" }
 pub fn thousandths(number: Int) -> Text { "{number / 1000}.{(number % 1000).zero_pad(3)}" }
 
 // Puts each run of pages with the same marks on one line, as a range.
-pub fn page_list_of(sample: Sample, line_break: Str) -> Text {
+pub fn page_list_of(sample: Sample, line_break: LineBreak) -> Text {
   var text = "", first = 1
   for index, chapter in sample.chapters {
     for run_index, run in chapter.chunks_by(marks => marks) {
@@ -15,7 +21,7 @@ pub fn page_list_of(sample: Sample, line_break: Str) -> Text {
       if run_index == 0 and (index > 0 or not sample.has_front_matter) { text.add(" chapter") }
       if run[0].is_color { text.add(" color") }
       if run[0].is_foldout { text.add("\tfoldout") }
-      text.add("  # not 99 color{line_break}")
+      text.add("  # not 99 color{line_break.text}")
       first += run.size
     }
   }

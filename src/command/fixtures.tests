@@ -2,8 +2,7 @@
 import server/scenarios { CommandResult }
 import ../examples
 
-// `with_tool` puts the example page list and price list in these files. A test writes its own
-// order.
+// `with_tool` puts the examples in these two files. A test writes its own order.json.
 pub const files = "thesis.txt bindery.json"
 pub const bond_and_card = files + " --paper bond --cover card"
 pub const bond_and_cloth = files + " --paper bond --cover cloth"

@@ -1,5 +1,4 @@
-// Where title sheets go, and what they cost. refusals.tests has those that make a chapter too
-// thick.
+// Where title sheets go, and what they cost.
 import server/scenarios { CommandResult, run_command, write_file }
 import ../examples
 import ../main { with_tool }
