@@ -91,3 +91,20 @@ test "an order that's missing, or isn't UTF-8, exits with 2" with scenarios {
     expect run_command(order_of_sets) == failure(2, "order.json: it isn't UTF-8 text")
   })
 }
+
+test "only the first file with a mistake is reported" with scenarios {
+  with_tool(() => {
+    write_file("thesis.txt", "1-3\n5\n")
+    write_file("bindery.json", examples.price_list_with("9.5", "-9.5"))
+    write_file("order.json", "[]")
+    expect run_command(order_of_sets)
+      == failure(2, "thesis.txt: line 2: expected page 4 next, but found page 5")
+
+    write_file("thesis.txt", examples.page_list())
+    expect run_command(order_of_sets)
+      == failure(2, "bindery.json: covers.card.price: can't be negative")
+
+    write_file("bindery.json", examples.price_list())
+    expect run_command(order_of_sets) == failure(2, "order.json: an order must have 1 to 20 sets")
+  })
+}

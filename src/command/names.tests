@@ -27,6 +27,17 @@ test "a paper is found however its accent was typed, but not with a capital" wit
   })
 }
 
+test "a set's heading spells a cover as the order does" with scenarios {
+  added = "\"reli\u{e9}\": " + `{"thickness_mm": 5, "price": 38}, `
+  with_tool(() => {
+    write_file("bindery.json", examples.price_list_with(`"cloth"`, added + `"cloth"`))
+    write_file("order.json", "[{mine.replace("cloth", "relie\u{301}")}]")
+    printed = run_command(order_of_sets).stdout
+    expect printed.starts_with("Mine: 1 copy, cotton, relie\u{301}, two-sided\n")
+    expect printed.ends_with(" 147.20\n")
+  })
+}
+
 test "a price list with both spellings of a paper exits with 2" with scenarios {
   with_tool(() => {
     write_file("bindery.json", with_papers([composed, decomposed]))
@@ -44,5 +55,21 @@ test "a set's name is the same name without its direction marks" with scenarios 
     write_file("order.json", "[{marked}]")
     printed = run_command(order_of_sets).stdout
     expect printed.starts_with("Mine: 1 copy, ") and printed.contains("\n\nMine  ")
+  })
+}
+
+test "sets' names that only look alike are different names" with scenarios {
+  // The second ends in a braille blank, and the third in a Cyrillic e.
+  names = ["Mine", "Mine\u{2800}", "Min\u{435}"]
+  sets = names.map(name => "\{\"name\": \"{name}\", \"paper\": \"bond\", \"cover\": \"card\"}")
+  closing = """
+    Mine                1 x 43.57   43.57
+    Mine\u{2800}               1 x 43.57   43.57
+    Min\u{435}                1 x 43.57   43.57
+    Total for 3 copies             130.71
+    """
+  with_tool(() => {
+    write_file("order.json", "[{sets.join(", ")}]")
+    expect run_command(order_of_sets).stdout.ends_with("\n\n{closing}\n")
   })
 }

@@ -7,6 +7,9 @@ import ./fixtures {
   order_of_sets,
 }
 
+const not_with_order = "--order can't be used with --paper, --cover, --copies, --spine, "
+  + "--one-sided or --no-color (see --help)"
+
 test "paper and cover are required without --order" with scenarios {
   (given, missing) = each(("", "--paper"), ("--cover card", "--paper"), ("--paper bond", "--cover"))
   with_tool(() => {
@@ -25,10 +28,7 @@ test "--order is refused with any option that a set has, even at its default" wi
     each("--paper bond", "--cover card", "--copies 1", "--spine=", "--one-sided", "--no-color")
   with_tool(() => {
     write_file("order.json", library_and_committee)
-    expect run_command("{order_of_sets} --rush next-day {option}") == failure(
-      2,
-      "--order can't be used with --paper, --cover, --copies, --spine, --one-sided or --no-color (see --help)",
-    )
+    expect run_command("{order_of_sets} --rush next-day {option}") == failure(2, not_with_order)
   })
 }
 
@@ -37,6 +37,13 @@ test "--order is refused with --title-sheets" with scenarios {
     write_file("order.json", archive_and_mine)
     expect run_command("{order_of_sets} --title-sheets")
       == failure(2, "--order can't be used with --title-sheets (see --help)")
+  })
+}
+
+test "--order with both --title-sheets and --paper gets the message about --paper" with scenarios {
+  with_tool(() => {
+    write_file("order.json", archive_and_mine)
+    expect run_command("{order_of_sets} --title-sheets --paper bond") == failure(2, not_with_order)
   })
 }
 
@@ -74,6 +81,14 @@ test "each option that the help lists is refused the second time" with scenarios
       expect run_command("{option} {others} {option}")
         == failure(2, "{name} was given twice (see --help)")
     }
+  })
+}
+
+test "--help prints the help even if it, or another option, is given twice" with scenarios {
+  with_tool(() => {
+    help = run_command("--help")
+    expect help.exit_code == 0 and help.stdout.starts_with("usage: thesis-quote ")
+    expect run_command("{bond_and_card} --copies 2 --copies 2 --help --help") == help
   })
 }
 

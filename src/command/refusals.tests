@@ -85,6 +85,19 @@ test "a set whose cover leaves no room is named before the cover is blamed" with
   })
 }
 
+test "a set that's too thick only for its title sheet is named, and so is the sheet"
+    with scenarios {
+  archive = `{"name": "Archive", "paper": "cotton", "cover": "cloth", "title_sheets": true}`
+  with_tool(() => {
+    write_file("thesis.txt", "1-312\n313-624 chapter")
+    write_file("order.json", "[{mine}, {archive}]")
+    expect run_command(order_of_sets) == failure(
+      1,
+      "Archive: pages 313-624 have no chapter break, and would make a volume 30.120 mm thick with its 0.160 mm title sheet, but the binder's maximum is 30.000 mm",
+    )
+  })
+}
+
 test "a refusal of the whole order names no set" with scenarios {
   with_tool(() => {
     write_file("order.json", library_and_committee.replace("2", "{Int.max_value()}"))
