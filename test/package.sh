@@ -102,31 +102,75 @@ END
 expect_printed '[false, true] 296.30
 [false, true] 296.30'
 
-# A caller gets even volumes, any spelling of a name, a clean spine, and a cover that's blamed.
+# A caller gets volumes that are as even as the chapters allow.
+cat > src/main.stet <<'END'
+import thesis/quotes { Order }
+import thesis/quotes/bindery
+import thesis/quotes/pages
+
+const price_list: [u8] = embed "bindery.json"
+
+fn main() {
+  thesis = pages.parse("1-312\n313-468 chapter\n469-624 chapter\n625-626 chapter")
+  prices = bindery.parse(price_list.utf8_lossy())
+  bound = quotes.quote(thesis, prices, Order { paper: "cotton", cover: "cloth" }).volumes
+  Console.print("{bound.map(volume => volume.contents.sheets.size)}")
+}
+END
+expect_printed '[156, 78, 79]'
+
+# A caller can order a paper in any spelling of its accents, but can't offer it in two.
 cat > src/main.stet <<'END'
 import thesis/quotes { Order }
 import thesis/quotes/bindery { Offers, Paper }
+import thesis/quotes/pages
+
+const price_list: [u8] = embed "bindery.json"
+
+fn main() {
+  var prices = bindery.parse(price_list.utf8_lossy())
+  cotton = prices.paper("cotton")
+  prices.papers["verg\u{e9}"] = cotton
+  quoted = quotes.quote(pages.parse("1-2"), prices, Order { paper: "verge\u{301}", cover: "cloth" })
+
+  both = Map<Text, Paper>.of_pairs([("verg\u{e9}", cotton), ("verge\u{301}", cotton)])
+  Console.print("{quoted.totals.total} {Offers<Paper>.of(both) is none}")
+}
+END
+expect_printed '38.30 true'
+
+# A caller gets spines with no direction marks.
+cat > src/main.stet <<'END'
+import thesis/quotes { Order }
+import thesis/quotes/bindery
+import thesis/quotes/pages
+
+const price_list: [u8] = embed "bindery.json"
+
+fn main() {
+  thesis = pages.parse("1-312\n313-468 chapter")
+  prices = bindery.parse(price_list.utf8_lossy())
+  order = Order { paper: "cotton", cover: "cloth", spine: "Roy \u{200f} 2027" }
+  Console.print(quotes.quote(thesis, prices, order).volumes[0].spine)
+}
+END
+expect_printed 'Roy 2027 Vol. 1'
+
+# A caller can tell that a cover leaves no room.
+cat > src/main.stet <<'END'
+import thesis/quotes { Order }
+import thesis/quotes/bindery
 import thesis/quotes/pages
 import thesis/quotes/volumes { CoverTooThick }
 
 const price_list: [u8] = embed "bindery.json"
 
 fn main() {
-  thesis = pages.parse("1-312\n313-468 chapter\n469-624 chapter\n625-626 chapter")
+  thesis = pages.parse("1-2")
   var prices = bindery.parse(price_list.utf8_lossy())
-  cotton = prices.paper("cotton")
-  prices.papers["verg\u{e9}"] = cotton
-  order = Order { paper: "verge\u{301}", cover: "cloth", spine: "Roy \u{200f} 2027" }
-  bound = quotes.quote(thesis, prices, order).volumes
-  Console.print("{bound.map(volume => volume.contents.sheets.size)} {bound[0].spine}")
-
-  both = Map<Text, Paper>.of_pairs([("verg\u{e9}", cotton), ("verge\u{301}", cotton)])
-  Console.print("{Offers<Paper>.of(both) is none}")
-
   prices.max_thickness_mm = 4
+  order = Order { paper: "cotton", cover: "cloth" }
   _ = quotes.quote(thesis, prices, order) catch CoverTooThick(e) { Console.print("{e.thickness}") }
 }
 END
-expect_printed '[156, 78, 79] Roy 2027 Vol. 1
-true
-5.000'
+expect_printed '5.000'
