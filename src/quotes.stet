@@ -13,8 +13,8 @@ import ./sheets { Sheet, has_every_back_blank, has_no_needless_blank, is_laid_ou
 import ./totals { Totals, adds_up, undiscounted_cents }
 import ./volumes {
   Block, ChapterTooThick, CoverTooThick, Millimeters, Thicknesses, breaks_at_chapters,
-  breaks_latest, is_evenest, has_no_division, is_fewest, is_thinnest, microns, names_thick_chapter,
-  names_thick_cover, sheets_in,
+  breaks_latest, has_no_division, maximizes_thinnest, microns, minimizes_count, minimizes_thickest,
+  names_thick_chapter, names_thick_cover, sheets_in,
 }
 
 // `paper`, `cover` and `rush` are names in the price list, and `spine` is the wording to letter.
@@ -102,15 +102,15 @@ pub fn quote(thesis: [Page], bindery: Bindery, order: Order) -> Quote
   // Nor does any with as many volumes make the thickest one thinner.
   claim if succeeds {
     sizes_for(bindery, order) is some(sizes)
-      and is_fewest(blocks_of(result), sheets_of(result), sizes, sizes.max.units)
-      and is_thinnest(blocks_of(result), sheets_of(result), sizes)
+      and minimizes_count(blocks_of(result), sheets_of(result), sizes)
+      and minimizes_thickest(blocks_of(result), sheets_of(result), sizes)
   }
 
   // Of the divisions that are as good in both ways, none has a thicker thinnest volume, and none
   // that ties with it has a later break.
   claim if succeeds {
     sizes_for(bindery, order) is some(sizes)
-      and is_evenest(blocks_of(result), sheets_of(result), sizes)
+      and maximizes_thinnest(blocks_of(result), sheets_of(result), sizes)
       and breaks_latest(blocks_of(result), sheets_of(result), sizes)
   }
 
@@ -271,9 +271,7 @@ pub spec fn rush_for(bindery: Bindery, rush: Text?) -> Rush? {
 // There's something to bind, the bindery offers what's ordered, and some division is thin enough.
 pub spec fn can_make(book: [Sheet], bindery: Bindery, order: Order) -> Bool {
   sizes = sizes_for(bindery, order) else return false
-  book.size > 0
-    and rush_for(bindery, order.rush) is not none
-    and not has_no_division(book, sizes, sizes.max.units)
+  book.size > 0 and rush_for(bindery, order.rush) is not none and not has_no_division(book, sizes)
 }
 
 // It names something that was ordered, and lists the bindery's choices of that kind, which lack it.

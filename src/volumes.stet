@@ -87,20 +87,20 @@ pub fn Block.bound_thickness(self, sizes: Thicknesses, is_later: Bool = false) -
 pub fn divide(sheets: [Sheet], sizes: Thicknesses) -> List<Block>
     fails ChapterTooThick | CoverTooThick {
   claim if succeeds { is_division(result, sheets, sizes, sizes.max.units) }
-  claim if succeeds { is_fewest(result, sheets, sizes, sizes.max.units) }
-  claim if succeeds { is_thinnest(result, sheets, sizes) }
-  claim if succeeds { is_evenest(result, sheets, sizes) }
+  claim if succeeds { minimizes_count(result, sheets, sizes) }
+  claim if succeeds { minimizes_thickest(result, sheets, sizes) }
+  claim if succeeds { maximizes_thinnest(result, sheets, sizes) }
   claim if succeeds { breaks_latest(result, sheets, sizes) }
 
   // A book is refused only if there's no way to bind it, which is when one chapter is too thick.
-  claim if fails { has_no_division(sheets, sizes, sizes.max.units) }
-  claim fails == has_thick_chapter(split_at_chapters(sheets), sizes, sizes.max.units)
+  claim if fails { has_no_division(sheets, sizes) }
+  claim fails == has_thick_chapter(split_at_chapters(sheets), sizes)
   claim if fails ChapterTooThick(refusal) { names_thick_chapter(refusal, sheets, sizes) }
   claim if fails CoverTooThick(refusal) { names_thick_cover(refusal, sizes) }
 
   chapters = split_at_chapters(sheets)
   if find_thick_chapter(chapters, sizes) is some(at) {
-    proof thick_chapter_rules_out_division(chapters, sizes, sizes.max.units)
+    proof thick_chapter_rules_out_division(chapters, sizes)
     if sizes.cover >= sizes.max {
       fail CoverTooThick { thickness: sizes.cover, max: sizes.max }
     }
@@ -121,8 +121,8 @@ pub fn divide(sheets: [Sheet], sizes: Thicknesses) -> List<Block>
 fn best_division(sheets: [Sheet], sizes: Thicknesses) -> List<Block> {
   proved require can_finish(0, sheets, sizes, 0, sizes.max.units)
   claim is_division(result, sheets, sizes, sizes.max.units)
-  claim is_fewest(result, sheets, sizes, sizes.max.units) and is_thinnest(result, sheets, sizes)
-  claim is_evenest(result, sheets, sizes) and breaks_latest(result, sheets, sizes)
+  claim minimizes_count(result, sheets, sizes) and minimizes_thickest(result, sheets, sizes)
+  claim maximizes_thinnest(result, sheets, sizes) and breaks_latest(result, sheets, sizes)
 
   var best = latest_bounds(sheets, sizes, 0, sizes.max) else panic("no chapter is too thick")
 
@@ -285,9 +285,9 @@ fn usable_ends(
 // Returns the position of the first chapter that no volume can hold.
 fn find_thick_chapter(chapters: [Block], sizes: Thicknesses) -> Int? {
   claim if result is some(at) {
-    is_too_thick(chapters, at, sizes, sizes.max.units)
+    is_too_thick(chapters, at, sizes)
   } else {
-    not has_thick_chapter(chapters, sizes, sizes.max.units)
+    not has_thick_chapter(chapters, sizes)
   }
 
   // A chapter is bound behind a title sheet, or else behind all the sheets before it. Those can be
@@ -296,7 +296,7 @@ fn find_thick_chapter(chapters: [Block], sizes: Thicknesses) -> Int? {
   for at, chapter in chapters {
     invariant sizes.cover.units + least_in_front.units
       == min(microns(sheets_in(chapters[..at]), sizes, false), microns([], sizes, true))
-    invariant every i in 0..at { not is_too_thick(chapters, i, sizes, sizes.max.units) }
+    invariant every i in 0..at { not is_too_thick(chapters, i, sizes) }
 
     paper = chapter.paper_thickness(sizes)
     if paper > sizes.max - sizes.cover - least_in_front { return at }
@@ -332,14 +332,15 @@ pub spec fn is_division(volumes: [Block], sheets: [Sheet], sizes: Thicknesses, l
     and every i, volume in volumes { microns(volume.sheets, sizes, i > 0) <= limit }
 }
 
-pub spec fn is_fewest(volumes: [Block], sheets: [Sheet], sizes: Thicknesses, limit: Int) -> Bool {
+// No division that the binder can take has fewer volumes.
+pub spec fn minimizes_count(volumes: [Block], sheets: [Sheet], sizes: Thicknesses) -> Bool {
   every other: List<Block> {
-    if is_division(other, sheets, sizes, limit) { volumes.size <= other.size }
+    if is_division(other, sheets, sizes, sizes.max.units) { volumes.size <= other.size }
   }
 }
 
 // If as many volumes, or fewer, can be within some limit, then these are within it too.
-pub spec fn is_thinnest(volumes: [Block], sheets: [Sheet], sizes: Thicknesses) -> Bool {
+pub spec fn minimizes_thickest(volumes: [Block], sheets: [Sheet], sizes: Thicknesses) -> Bool {
   every other: List<Block> {
     every limit: Int {
       if other.size <= volumes.size and is_division(other, sheets, sizes, limit) {
@@ -350,7 +351,7 @@ pub spec fn is_thinnest(volumes: [Block], sheets: [Sheet], sizes: Thicknesses) -
 }
 
 // If a rival's volumes are all of some thickness or more, then so are these.
-pub spec fn is_evenest(volumes: [Block], sheets: [Sheet], sizes: Thicknesses) -> Bool {
+pub spec fn maximizes_thinnest(volumes: [Block], sheets: [Sheet], sizes: Thicknesses) -> Bool {
   every other: List<Block> {
     every least: Int {
       if is_rival(other, volumes, sheets, sizes) and are_at_least(other, sizes, least) {
@@ -384,19 +385,19 @@ spec fn are_at_least(volumes: [Block], sizes: Thicknesses, least: Int) -> Bool {
   every i, volume in volumes { microns(volume.sheets, sizes, i > 0) >= least }
 }
 
-pub spec fn has_no_division(sheets: [Sheet], sizes: Thicknesses, limit: Int) -> Bool {
-  every volumes: List<Block> { not is_division(volumes, sheets, sizes, limit) }
+pub spec fn has_no_division(sheets: [Sheet], sizes: Thicknesses) -> Bool {
+  every volumes: List<Block> { not is_division(volumes, sheets, sizes, sizes.max.units) }
 }
 
-// The chapter is over the limit at the end of the first volume, and by itself in a later one.
-spec fn is_too_thick(chapters: [Block], at: Int, sizes: Thicknesses, limit: Int) -> Bool {
+// The chapter is over the maximum at the end of the first volume, and by itself in a later one.
+spec fn is_too_thick(chapters: [Block], at: Int, sizes: Thicknesses) -> Bool {
   0 <= at < chapters.size
-    and microns(sheets_in(chapters[..at]) + chapters[at].sheets, sizes, false) > limit
-    and microns(chapters[at].sheets, sizes, true) > limit
+    and microns(sheets_in(chapters[..at]) + chapters[at].sheets, sizes, false) > sizes.max.units
+    and microns(chapters[at].sheets, sizes, true) > sizes.max.units
 }
 
-spec fn has_thick_chapter(chapters: [Block], sizes: Thicknesses, limit: Int) -> Bool {
-  any at in 0..chapters.size { is_too_thick(chapters, at, sizes, limit) }
+spec fn has_thick_chapter(chapters: [Block], sizes: Thicknesses) -> Bool {
+  any at in 0..chapters.size { is_too_thick(chapters, at, sizes) }
 }
 
 // The refusal gives the pages and the thickness of a chapter that no volume has room for, though
@@ -410,7 +411,7 @@ pub spec fn names_thick_chapter(
     and refusal.max == sizes.max
     and refusal.thickness > sizes.max
     and any at, chapter in split_at_chapters(sheets) {
-      is_too_thick(split_at_chapters(sheets), at, sizes, sizes.max.units)
+      is_too_thick(split_at_chapters(sheets), at, sizes)
         and refusal.first_page == chapter.sheets[0].front.number
         and refusal.last_page == pages_on(chapter.sheets[chapter.sheets.size - 1]).last()?.number
         and refusal.thickness.units == microns(chapter.sheets, sizes, at > 0)

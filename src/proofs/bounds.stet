@@ -245,9 +245,9 @@ proof fn narrowest_range_is_best(
   require are_latest(bounds, sheets, sizes, least, most), is_cut_at(volumes, bounds, sheets)
   require is_narrowest(volumes.size, sheets, sizes, least, most)
   claim is_division(volumes, sheets, sizes, sizes.max.units)
-  claim is_fewest(volumes, sheets, sizes, sizes.max.units)
-  claim is_thinnest(volumes, sheets, sizes)
-  claim is_evenest(volumes, sheets, sizes)
+  claim minimizes_count(volumes, sheets, sizes)
+  claim minimizes_thickest(volumes, sheets, sizes)
+  claim maximizes_thinnest(volumes, sheets, sizes)
   claim breaks_latest(volumes, sheets, sizes)
 
   latest_make_division(volumes, bounds, sheets, sizes, least, most)
@@ -297,7 +297,7 @@ proof fn later_chapters_can_finish(
   sizes: Thicknesses,
 ) {
   require sheets_in(chapters) == sheets, breaks_at_chapters(chapters), 0 < at <= chapters.size
-  require not has_thick_chapter(chapters, sizes, sizes.max.units)
+  require not has_thick_chapter(chapters, sizes)
   require at == chapters.size or span(0, end_of(chapters, at + 1), sheets, sizes) > sizes.max.units
   decreases chapters.size - at
   claim can_finish(end_of(chapters, at), sheets, sizes, 0, sizes.max.units)
@@ -316,7 +316,7 @@ proof fn thin_chapters_can_be_divided(
   sizes: Thicknesses,
 ) {
   require sheets_in(chapters) == sheets, breaks_at_chapters(chapters), 0 <= count <= chapters.size
-  require not has_thick_chapter(chapters, sizes, sizes.max.units)
+  require not has_thick_chapter(chapters, sizes)
   require count == 0 or is_volume(0, end_of(chapters, count), sheets, sizes, 0, sizes.max.units)
   decreases chapters.size - count
   claim can_finish(0, sheets, sizes, 0, sizes.max.units)

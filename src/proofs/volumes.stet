@@ -58,15 +58,13 @@ proof fn unbroken_sheets_fit(
   }
 }
 
-proof fn thick_chapter_rules_out_division(chapters: [Block], sizes: Thicknesses, limit: Int) {
+proof fn thick_chapter_rules_out_division(chapters: [Block], sizes: Thicknesses) {
   require breaks_at_chapters(chapters), every chapter in chapters { is_unbroken(chapter.sheets) }
-  claim if has_thick_chapter(chapters, sizes, limit) {
-    has_no_division(sheets_in(chapters), sizes, limit)
-  }
+  claim if has_thick_chapter(chapters, sizes) { has_no_division(sheets_in(chapters), sizes) }
 
-  if range_list(0, chapters.size).find_where(i => is_too_thick(chapters, i, sizes, limit))
-      is some(at) {
+  if range_list(0, chapters.size).find_where(i => is_too_thick(chapters, i, sizes)) is some(at) {
     sheets = sheets_in(chapters)
+    limit = sizes.max.units
     from = sheets_in(chapters[..at]).size
     to = from + chapters[at].sheets.size
     prove chapters == chapters[..at] + [chapters[at]] + chapters[at + 1..]
