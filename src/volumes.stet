@@ -4,7 +4,7 @@ pub module
 
 import ./sheets { Sheet, pages_on }
 
-part proofs/volumes, proofs/bounds
+part proofs/division_is_best, proofs/only_thick_chapters_are_refused
 
 pub type Millimeters = Decimal(3)
 
@@ -21,7 +21,7 @@ pub data Thicknesses {
   title: Thickness = 0,
 }
 
-// Sheets that follow one another: a chapter, or the contents of a volume.
+// Sheets that follow one another, such as the contents of a volume.
 pub data Block { sheets: List<Sheet> }
 
 // `thickness` is what a volume of just this chapter would measure. `title` is how much of that is a
@@ -69,8 +69,8 @@ fn Thicknesses.of_sheet(self, sheet: Sheet) -> Thickness {
   if sheet.is_foldout() { @foldout } else { @sheet }
 }
 
-fn Block.paper_thickness(self, sizes: Thicknesses) -> Millimeters {
-  @sheets.sum(sheet => Millimeters(sizes.of_sheet(sheet)))
+fn Thicknesses.of_sheets(self, sheets: [Sheet]) -> Millimeters {
+  sheets.sum(sheet => Millimeters(@of_sheet(sheet)))
 }
 
 // The thickness of these sheets in their cover, and behind any title sheet if it's a later volume.
@@ -78,7 +78,7 @@ pub fn Block.bound_thickness(self, sizes: Thicknesses, is_later: Bool = false) -
   claim result.units == microns(@sheets, sizes, is_later)
 
   title: Millimeters = if is_later { sizes.title } else { 0 }
-  sizes.cover + title + @paper_thickness(sizes)
+  sizes.cover + title + sizes.of_sheets(@sheets)
 }
 
 // Returns the fewest volumes that hold the sheets, divided only between chapters. Of such
@@ -94,27 +94,27 @@ pub fn divide(sheets: [Sheet], sizes: Thicknesses) -> List<Block>
 
   // A book is refused only if there's no way to bind it, which is when one chapter is too thick.
   claim if fails { has_no_division(sheets, sizes) }
-  claim fails == has_thick_chapter(split_at_chapters(sheets), sizes)
+  claim fails == has_thick_chapter(sheets, sizes)
   claim if fails ChapterTooThick(refusal) { names_thick_chapter(refusal, sheets, sizes) }
   claim if fails CoverTooThick(refusal) { names_thick_cover(refusal, sizes) }
 
-  chapters = split_at_chapters(sheets)
-  if find_thick_chapter(chapters, sizes) is some(at) {
-    proof thick_chapter_rules_out_division(chapters, sizes)
+  if find_thick_chapter(sheets, sizes) is some((start, end)) {
+    proof thick_chapter_rules_out_division(start, end, sheets, sizes)
     if sizes.cover >= sizes.max {
       fail CoverTooThick { thickness: sizes.cover, max: sizes.max }
     }
 
+    chapter = Block { sheets: copy sheets[start..end] }
     fail ChapterTooThick {
-      first_page: chapters[at].first_page(),
-      last_page: chapters[at].last_page(),
-      thickness: chapters[at].bound_thickness(sizes, is_later: at > 0),
+      first_page: chapter.first_page(),
+      last_page: chapter.last_page(),
+      thickness: chapter.bound_thickness(sizes, is_later: start > 0),
       max: sizes.max,
-      title: if at > 0 { sizes.title } else { 0 },
+      title: if start > 0 { sizes.title } else { 0 },
     }
   }
 
-  proof thin_chapters_can_be_divided(chapters, 0, sheets, sizes)
+  proof thin_chapters_can_be_divided(0, sheets, sizes)
   best_division(sheets, sizes)
 }
 
@@ -282,47 +282,34 @@ fn usable_ends(
   is_usable
 }
 
-// Returns the position of the first chapter that no volume can hold.
-fn find_thick_chapter(chapters: [Block], sizes: Thicknesses) -> Int? {
-  claim if result is some(at) {
-    is_too_thick(chapters, at, sizes)
+// Returns where the first chapter that no volume can hold starts and ends.
+fn find_thick_chapter(sheets: [Sheet], sizes: Thicknesses) -> (Int, Int)? {
+  claim if result is some((start, end)) {
+    is_too_thick(start, end, sheets, sizes)
   } else {
-    not has_thick_chapter(chapters, sizes)
+    not has_thick_chapter(sheets, sizes)
   }
 
   // A chapter is bound behind a title sheet, or else behind all the sheets before it. Those can be
   // the thinner of the two, if they're foldouts.
-  var least_in_front: Thickness = 0
-  for at, chapter in chapters {
+  var start = 0, least_in_front: Thickness = 0
+  for end in 1..=sheets.size {
+    invariant 0 <= start < end and (start == 0 or can_end_at(sheets, start))
+    invariant every at in start + 1..end { not can_end_at(sheets, at) }
     invariant sizes.cover.units + least_in_front.units
-      == min(microns(sheets_in(chapters[..at]), sizes, false), microns([], sizes, true))
-    invariant every i in 0..at { not is_too_thick(chapters, i, sizes) }
+      == min(microns(sheets[..start], sizes, false), microns([], sizes, true))
+    invariant every to in 0..end {
+      every from in 0..to { not is_too_thick(from, to, sheets, sizes) }
+    }
 
-    paper = chapter.paper_thickness(sizes)
-    if paper > sizes.max - sizes.cover - least_in_front { return at }
+    if end < sheets.size and not sheets[end].front.starts_chapter { continue }
+    paper = sizes.of_sheets(sheets[start..end])
+    if paper > sizes.max - sizes.cover - least_in_front { return (start, end) }
     least_in_front = min(least_in_front + paper, sizes.title)
+    start = end
   }
 
   none
-}
-
-// Any sheets before the first chapter are a block of their own.
-fn split_at_chapters(sheets: [Sheet]) -> List<Block> {
-  claim sheets_in(result) == sheets and breaks_at_chapters(result)
-  claim every chapter in result { is_unbroken(chapter.sheets) }
-
-  var chapters = List<Block>(), start = 0
-  for end in 1..=sheets.size {
-    invariant 0 <= start < end and sheets_in(chapters) == sheets[..start]
-    invariant chapters.is_empty() or start == sheets.size or sheets[start].front.starts_chapter
-
-    if end == sheets.size or sheets[end].front.starts_chapter {
-      chapters.push(Block { sheets: copy sheets[start..end] })
-      start = end
-    }
-  }
-
-  chapters
 }
 
 // These volumes hold just the sheets, break only at chapters, and are each within `limit` microns.
@@ -389,15 +376,30 @@ pub spec fn has_no_division(sheets: [Sheet], sizes: Thicknesses) -> Bool {
   every volumes: List<Block> { not is_division(volumes, sheets, sizes, sizes.max.units) }
 }
 
-// The chapter is over the maximum at the end of the first volume, and by itself in a later one.
-spec fn is_too_thick(chapters: [Block], at: Int, sizes: Thicknesses) -> Bool {
-  0 <= at < chapters.size
-    and microns(sheets_in(chapters[..at]) + chapters[at].sheets, sizes, false) > sizes.max.units
-    and microns(chapters[at].sheets, sizes, true) > sizes.max.units
+// A volume may end where a chapter starts, or where the book ends.
+spec fn can_end_at(sheets: [Sheet], end: Int) -> Bool {
+  end == sheets.size or 0 <= end < sheets.size and sheets[end].front.starts_chapter
 }
 
-spec fn has_thick_chapter(chapters: [Block], sizes: Thicknesses) -> Bool {
-  any at in 0..chapters.size { is_too_thick(chapters, at, sizes) }
+// The sheets between these positions are one whole chapter, or all that comes before the first.
+spec fn is_chapter(from: Int, to: Int, sheets: [Sheet]) -> Bool {
+  0 <= from < to <= sheets.size
+    and (from == 0 or can_end_at(sheets, from))
+    and can_end_at(sheets, to)
+    and every at in from + 1..to { not can_end_at(sheets, at) }
+}
+
+// The chapter is over the maximum at the end of the first volume, and by itself in a later one.
+spec fn is_too_thick(from: Int, to: Int, sheets: [Sheet], sizes: Thicknesses) -> Bool {
+  is_chapter(from, to, sheets)
+    and microns(sheets[..to], sizes, false) > sizes.max.units
+    and microns(sheets[from..to], sizes, true) > sizes.max.units
+}
+
+spec fn has_thick_chapter(sheets: [Sheet], sizes: Thicknesses) -> Bool {
+  any to in 0..=sheets.size {
+    any from in 0..to { is_too_thick(from, to, sheets, sizes) }
+  }
 }
 
 // The refusal gives the pages and the thickness of a chapter that no volume has room for, though
@@ -410,13 +412,25 @@ pub spec fn names_thick_chapter(
   sizes.cover < sizes.max
     and refusal.max == sizes.max
     and refusal.thickness > sizes.max
-    and any at, chapter in split_at_chapters(sheets) {
-      is_too_thick(split_at_chapters(sheets), at, sizes)
-        and refusal.first_page == chapter.sheets[0].front.number
-        and refusal.last_page == pages_on(chapter.sheets[chapter.sheets.size - 1]).last()?.number
-        and refusal.thickness.units == microns(chapter.sheets, sizes, at > 0)
-        and refusal.thickness.units == microns(chapter.sheets, sizes, false) + refusal.title.units
+    and any to in 0..=sheets.size {
+      any from in 0..to {
+        is_too_thick(from, to, sheets, sizes)
+          and describes(refusal, sheets[from..to], from > 0, sizes)
+      }
     }
+}
+
+spec fn describes(
+  refusal: ChapterTooThick,
+  chapter: [Sheet],
+  is_later: Bool,
+  sizes: Thicknesses,
+) -> Bool {
+  chapter.size > 0
+    and refusal.first_page == chapter[0].front.number
+    and refusal.last_page == pages_on(chapter[chapter.size - 1]).last()?.number
+    and refusal.thickness.units == microns(chapter, sizes, is_later)
+    and refusal.thickness.units == microns(chapter, sizes, false) + refusal.title.units
 }
 
 pub spec fn names_thick_cover(refusal: CoverTooThick, sizes: Thicknesses) -> Bool {
@@ -430,10 +444,6 @@ pub spec fn breaks_at_chapters(blocks: [Block]) -> Bool {
   every i in 0..blocks.size {
     blocks[i].sheets.size > 0 and (i == 0 or blocks[i].sheets[0].front.starts_chapter)
   }
-}
-
-spec fn is_unbroken(sheets: [Sheet]) -> Bool {
-  every i in 1..sheets.size { not sheets[i].front.starts_chapter }
 }
 
 // The thickness of a volume of these sheets, in thousandths of a millimeter.

@@ -288,45 +288,3 @@ proof fn latest_make_division(
 
   prove every i in 1..volumes.size { bounds[i] > 0 and sheets[bounds[i]].front.starts_chapter }
 }
-
-// Once the first volume is full, each chapter that's left fits in a volume of its own.
-proof fn later_chapters_can_finish(
-  chapters: [Block],
-  at: Int,
-  sheets: [Sheet],
-  sizes: Thicknesses,
-) {
-  require sheets_in(chapters) == sheets, breaks_at_chapters(chapters), 0 < at <= chapters.size
-  require not has_thick_chapter(chapters, sizes)
-  require at == chapters.size or span(0, end_of(chapters, at + 1), sheets, sizes) > sizes.max.units
-  decreases chapters.size - at
-  claim can_finish(end_of(chapters, at), sheets, sizes, 0, sizes.max.units)
-
-  if at < chapters.size {
-    block_lies_between_ends(chapters, at, sheets)
-    later_chapters_can_finish(chapters, at + 1, sheets, sizes)
-  }
-}
-
-// The first volume takes `count` chapters, and as many more as it has room for.
-proof fn thin_chapters_can_be_divided(
-  chapters: [Block],
-  count: Int,
-  sheets: [Sheet],
-  sizes: Thicknesses,
-) {
-  require sheets_in(chapters) == sheets, breaks_at_chapters(chapters), 0 <= count <= chapters.size
-  require not has_thick_chapter(chapters, sizes)
-  require count == 0 or is_volume(0, end_of(chapters, count), sheets, sizes, 0, sizes.max.units)
-  decreases chapters.size - count
-  claim can_finish(0, sheets, sizes, 0, sizes.max.units)
-
-  if count < chapters.size { block_lies_between_ends(chapters, count, sheets) }
-
-  if count < chapters.size
-      and span(0, end_of(chapters, count + 1), sheets, sizes) <= sizes.max.units {
-    thin_chapters_can_be_divided(chapters, count + 1, sheets, sizes)
-  } else if count > 0 {
-    later_chapters_can_finish(chapters, count, sheets, sizes)
-  }
-}
