@@ -1,10 +1,13 @@
 // Divides a book's sheets into volumes that the binder can take.
+//
+// A place in the book is given as a position, which is the number of sheets before it. So a chapter
+// or a volume is the sheets between two positions, and only the answer is copied into blocks.
 
 pub module
 
 import ./sheets { Sheet, pages_on }
 
-part proofs/division_is_best, proofs/only_thick_chapters_are_refused
+part search, proofs/division_is_best, proofs/only_thick_chapters_are_refused
 
 pub type Millimeters = Decimal(3)
 
@@ -98,8 +101,9 @@ pub fn divide(sheets: [Sheet], sizes: Thicknesses) -> List<Block>
   claim if fails ChapterTooThick(refusal) { names_thick_chapter(refusal, sheets, sizes) }
   claim if fails CoverTooThick(refusal) { names_thick_cover(refusal, sizes) }
 
+  book = Book { sheets, sizes }
   if find_thick_chapter(sheets, sizes) is some((start, end)) {
-    proof thick_chapter_rules_out_division(start, end, sheets, sizes)
+    proof thick_chapter_rules_out_division(book, start, end)
     if sizes.cover >= sizes.max {
       fail CoverTooThick { thickness: sizes.cover, max: sizes.max }
     }
@@ -114,172 +118,8 @@ pub fn divide(sheets: [Sheet], sizes: Thicknesses) -> List<Block>
     }
   }
 
-  proof thin_chapters_can_be_divided(0, sheets, sizes)
-  best_division(sheets, sizes)
-}
-
-fn best_division(sheets: [Sheet], sizes: Thicknesses) -> List<Block> {
-  proved require can_finish(0, sheets, sizes, 0, sizes.max.units)
-  claim is_division(result, sheets, sizes, sizes.max.units)
-  claim minimizes_count(result, sheets, sizes) and minimizes_thickest(result, sheets, sizes)
-  claim maximizes_thinnest(result, sheets, sizes) and breaks_latest(result, sheets, sizes)
-
-  var best = latest_bounds(sheets, sizes, 0, sizes.max) else panic("no chapter is too thick")
-
-  // Filling to the maximum could leave just the bibliography for the last volume. So search for
-  // the lowest limit that needs no more volumes than the maximum does.
-  var low: Thickness = 0, most = sizes.max
-  while low < most {
-    invariant low <= most <= sizes.max
-
-    // A limit of `most` is always enough, and none below `low` is.
-    invariant are_latest(best, sheets, sizes, 0, most.units)
-    invariant low == 0 or needs_more_than(best.size - 1, sheets, sizes, 0, low.units - 1)
-    decreases most.units - low.units
-
-    middle = Millimeters.units((low.units + most.units) / 2)
-    if latest_bounds(sheets, sizes, 0, middle) is some(bounds) and bounds.size <= best.size {
-      best = bounds
-      most = middle
-    } else {
-      low = middle + 0.001
-    }
-  }
-
-  // Within that limit, search for the greatest thickness that every volume can reach.
-  var least: Thickness = 0, high = most
-  while least < high {
-    // Every volume can reach `least`, but nothing above `high`.
-    invariant are_latest(best, sheets, sizes, least.units, most.units)
-    invariant needs_more_than(best.size - 2, sheets, sizes, 0, sizes.max.units)
-    invariant most == 0 or needs_more_than(best.size - 1, sheets, sizes, 0, most.units - 1)
-    invariant high == most
-      or needs_more_than(best.size - 1, sheets, sizes, high.units + 1, most.units)
-    decreases high.units - least.units
-
-    middle = Millimeters.units((least.units + high.units + 1) / 2)
-    if latest_bounds(sheets, sizes, middle, most) is some(bounds) and bounds.size <= best.size {
-      best = bounds
-      least = middle
-    } else {
-      high = middle - 0.001
-    }
-  }
-
-  volumes = List.filled_by(best.size - 1, i => Block { sheets: copy sheets[best[i]..best[i + 1]] })
-  proof narrowest_range_is_best(volumes, best, sheets, sizes, least.units, most.units)
-  volumes
-}
-
-// Divides the sheets into volumes that all measure from `least` to `most`, if it can, and returns
-// where each starts, and then where the last ends. Each ends as late as it can, which also makes
-// the fewest.
-fn latest_bounds(
-  sheets: [Sheet],
-  sizes: Thicknesses,
-  least: Thickness,
-  most: Thickness,
-) -> List<Int>? {
-  claim if result is some(bounds) {
-    are_latest(bounds, sheets, sizes, least.units, most.units)
-      and needs_more_than(bounds.size - 2, sheets, sizes, least.units, most.units)
-  } else {
-    not can_finish(0, sheets, sizes, least.units, most.units)
-      and every other: List<Block> { not is_within(other, sheets, sizes, least.units, most.units) }
-  }
-
-  proof no_division_unless_can_finish(sheets, sizes, least.units, most.units)
-  is_usable = usable_ends(sheets, sizes, least, most)
-  var bounds: List<Int> = [0], start = 0
-  while start < sheets.size {
-    invariant bounds.size > 0 and bounds[0] == 0 and bounds[bounds.size - 1] == start
-    invariant 0 <= start <= sheets.size and bounds.size <= start + 1
-
-    // Each volume so far ends as late as it can.
-    invariant every i in 1..bounds.size {
-      is_last_end(bounds[i - 1], bounds[i], sheets, sizes, least.units, most.units)
-    }
-
-    decreases sheets.size - start
-
-    var thickness: Millimeters = if start > 0 { sizes.cover + sizes.title } else { sizes.cover }
-    var end: Int? = none
-    for at in start..sheets.size {
-      invariant thickness.units == span(start, at, sheets, sizes)
-
-      // `end` is the last place so far where this volume could end.
-      invariant if end is some(found) {
-        found <= at and is_step(start, found, sheets, sizes, least.units, most.units)
-      }
-
-      invariant every to in (end else start) + 1..=at {
-        not is_step(start, to, sheets, sizes, least.units, most.units)
-      }
-
-      thickness += sizes.of_sheet(sheets[at])
-      if thickness > most {
-        prove every to in at + 1..=sheets.size { span(start, to, sheets, sizes) > most.units }
-        break
-      }
-
-      if thickness >= least and is_usable[at + 1] { end = at + 1 }
-    }
-
-    start = try end
-    bounds.push(start)
-  }
-
-  proof latest_are_fewest(bounds, sheets, sizes, least.units, most.units)
-  bounds
-}
-
-// Returns whether a volume may end at each position, which it may if that's between chapters, and
-// the sheets after it can go in volumes that measure from `least` to `most`.
-fn usable_ends(
-  sheets: [Sheet],
-  sizes: Thicknesses,
-  least: Thickness,
-  most: Thickness,
-) -> List<Bool> {
-  claim result.size == sheets.size + 1
-  claim every at in 1..=sheets.size {
-    result[at]
-      == (can_end_at(sheets, at) and can_finish(at, sheets, sizes, least.units, most.units))
-  }
-
-  var is_usable = List.filled(sheets.size + 1, false)
-  is_usable[sheets.size] = true
-
-  // It's enough to try the furthest usable end within `most`, and that only ever moves back.
-  var end = sheets.size, thickness: Millimeters = sizes.cover + sizes.title
-  for start in reverse 1..sheets.size {
-    invariant sheets.size == 0
-      or (start <= end <= sheets.size and thickness.units == span(start, end, sheets, sizes))
-
-    // The positions from `start` on are settled.
-    invariant every at in start..=sheets.size {
-      is_usable[at]
-        == (can_end_at(sheets, at) and can_finish(at, sheets, sizes, least.units, most.units))
-    }
-
-    thickness += sizes.of_sheet(sheets[start])
-    while end > start and (thickness > most or not is_usable[end]) {
-      invariant start <= end <= sheets.size and thickness.units == span(start, end, sheets, sizes)
-
-      // Each end that's passed over is unusable, or out of reach.
-      invariant every to in end + 1..=sheets.size {
-        not is_usable[to] or span(start, to, sheets, sizes) > most.units
-      }
-
-      end -= 1
-      thickness -= sizes.of_sheet(sheets[end])
-    }
-
-    prove every to in start..=end { span(start, to, sheets, sizes) <= thickness.units }
-    is_usable[start] = sheets[start].front.starts_chapter and end > start and thickness >= least
-  }
-
-  is_usable
+  proof thin_chapters_can_be_divided(book, 0)
+  best_division(book)
 }
 
 // Returns where the first chapter that no volume can hold starts and ends.

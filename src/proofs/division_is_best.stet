@@ -1,111 +1,14 @@
 // Why ending each volume as late as it can makes the fewest, and why narrowing the range of their
 // thicknesses finds the best division.
+//
+// The claims on `divide` are about blocks, as its callers see them, and the search works on
+// positions. So the first lemmas take any other division to positions, where it can be compared,
+// and the last ones take the search's answer back to blocks.
 part of volumes
-
-// The thickness of a volume of the sheets between two positions.
-spec fn span(from: Int, to: Int, sheets: [Sheet], sizes: Thicknesses) -> Int {
-  if 0 <= from <= to <= sheets.size { microns(sheets[from..to], sizes, from > 0) } else { 0 }
-}
-
-spec fn is_volume(
-  from: Int,
-  to: Int,
-  sheets: [Sheet],
-  sizes: Thicknesses,
-  least: Int,
-  most: Int,
-) -> Bool {
-  0 <= from < to <= sheets.size
-    and can_end_at(sheets, to)
-    and least <= span(from, to, sheets, sizes) <= most
-}
-
-// The sheets from this position on can go in volumes that measure from `least` to `most`.
-spec fn can_finish(from: Int, sheets: [Sheet], sizes: Thicknesses, least: Int, most: Int) -> Bool {
-  decreases max(sheets.size - from, 0)
-
-  from == sheets.size or any to in from + 1..=sheets.size {
-    is_volume(from, to, sheets, sizes, least, most) and can_finish(to, sheets, sizes, least, most)
-  }
-}
-
-// These sheets can be a volume, and those after them can be divided too.
-spec fn is_step(
-  from: Int,
-  to: Int,
-  sheets: [Sheet],
-  sizes: Thicknesses,
-  least: Int,
-  most: Int,
-) -> Bool {
-  is_volume(from, to, sheets, sizes, least, most) and can_finish(to, sheets, sizes, least, most)
-}
-
-spec fn is_last_end(
-  from: Int,
-  to: Int,
-  sheets: [Sheet],
-  sizes: Thicknesses,
-  least: Int,
-  most: Int,
-) -> Bool {
-  is_step(from, to, sheets, sizes, least, most)
-    and every later in to + 1..=sheets.size { not is_step(from, later, sheets, sizes, least, most) }
-}
-
-// The bounds cover the book, and each volume ends as late as it can.
-spec fn are_latest(
-  bounds: [Int],
-  sheets: [Sheet],
-  sizes: Thicknesses,
-  least: Int,
-  most: Int,
-) -> Bool {
-  bounds.size > 0
-    and bounds[0] == 0
-    and bounds[bounds.size - 1] == sheets.size
-    and every i in 1..bounds.size {
-      is_last_end(bounds[i - 1], bounds[i], sheets, sizes, least, most)
-    }
-}
-
-spec fn is_within(
-  volumes: [Block],
-  sheets: [Sheet],
-  sizes: Thicknesses,
-  least: Int,
-  most: Int,
-) -> Bool {
-  is_division(volumes, sheets, sizes, most) and are_at_least(volumes, sizes, least)
-}
-
-spec fn needs_more_than(
-  count: Int,
-  sheets: [Sheet],
-  sizes: Thicknesses,
-  least: Int,
-  most: Int,
-) -> Bool {
-  every volumes: List<Block> {
-    if is_within(volumes, sheets, sizes, least, most) { volumes.size > count }
-  }
-}
 
 // Where the first `count` volumes end.
 spec fn end_of(volumes: [Block], count: Int) -> Int {
   if 0 <= count <= volumes.size { sheets_in(volumes[..count]).size } else { 0 }
-}
-
-proof fn wider_is_no_thinner(
-  start: Int,
-  from: Int,
-  to: Int,
-  end: Int,
-  sheets: [Sheet],
-  sizes: Thicknesses,
-) {
-  require 0 <= start <= from <= to <= end <= sheets.size, (start == 0) == (from == 0)
-  claim 0 <= span(from, to, sheets, sizes) <= span(start, end, sheets, sizes)
 }
 
 proof fn block_lies_between_ends(blocks: [Block], at: Int, sheets: [Sheet]) {
@@ -117,174 +20,135 @@ proof fn block_lies_between_ends(blocks: [Block], at: Int, sheets: [Sheet]) {
   claim sheets[..from] == sheets_in(blocks[..at]) and sheets[from..to] == blocks[at].sheets
 }
 
-proof fn volume_lies_between_ends(
-  volumes: [Block],
-  at: Int,
-  sheets: [Sheet],
-  sizes: Thicknesses,
-  least: Int,
-  most: Int,
-) {
-  require is_within(volumes, sheets, sizes, least, most), 0 <= at < volumes.size
-  claim is_volume(end_of(volumes, at), end_of(volumes, at + 1), sheets, sizes, least, most)
+proof fn volume_lies_between_ends(book: Book, volumes: [Block], at: Int, range: Range) {
+  require is_within(book, volumes, range), 0 <= at < volumes.size
+  claim is_volume(book, end_of(volumes, at), end_of(volumes, at + 1), range)
   claim (end_of(volumes, at) == 0) == (at == 0)
 
-  block_lies_between_ends(volumes, at, sheets)
+  block_lies_between_ends(volumes, at, book.sheets)
 }
 
-proof fn division_can_finish(
-  volumes: [Block],
-  at: Int,
-  sheets: [Sheet],
-  sizes: Thicknesses,
-  least: Int,
-  most: Int,
-) {
-  require is_within(volumes, sheets, sizes, least, most), 0 <= at <= volumes.size
+proof fn division_can_finish(book: Book, volumes: [Block], at: Int, range: Range) {
+  require is_within(book, volumes, range), 0 <= at <= volumes.size
   decreases volumes.size - at
-  claim can_finish(end_of(volumes, at), sheets, sizes, least, most)
+  claim can_finish(book, end_of(volumes, at), range)
 
   if at < volumes.size {
-    volume_lies_between_ends(volumes, at, sheets, sizes, least, most)
-    division_can_finish(volumes, at + 1, sheets, sizes, least, most)
+    volume_lies_between_ends(book, volumes, at, range)
+    division_can_finish(book, volumes, at + 1, range)
   }
 }
 
-// The latest bounds never fall behind another division's.
-proof fn latest_stay_ahead(
-  bounds: [Int],
-  other: [Block],
-  count: Int,
-  sheets: [Sheet],
-  sizes: Thicknesses,
-  least: Int,
-  most: Int,
-) {
-  require are_latest(bounds, sheets, sizes, least, most),
-    is_within(other, sheets, sizes, least, most)
-  require 0 <= count < bounds.size
+proof fn no_division_unless_can_finish(book: Book, range: Range) {
+  claim every other: List<Block> {
+    if is_within(book, other, range) { can_finish(book, 0, range) }
+  } by {
+    division_can_finish(book, other, 0, range)
+  }
+}
+
+proof fn wider_is_no_thinner(book: Book, start: Int, from: Int, to: Int, end: Int) {
+  require 0 <= start <= from <= to <= end <= book.sheets.size, (start == 0) == (from == 0)
+  claim 0 <= span(book, from, to) <= span(book, start, end)
+}
+
+// After any number of volumes, the latest division is at least as far on as another in its range.
+proof fn latest_stays_ahead(book: Book, latest: Division, other: [Block], count: Int) {
+  require is_latest(book, latest), is_within(book, other, latest.range)
+  require 0 <= count <= latest.ends.size
   decreases count
-  claim count <= other.size and end_of(other, count) <= bounds[count]
+  claim count <= other.size and end_of(other, count) <= start_of(latest.ends, count)
 
   if count > 0 {
-    latest_stay_ahead(bounds, other, count - 1, sheets, sizes, least, most)
-    from = bounds[count - 1]
-    prove is_last_end(from, bounds[count], sheets, sizes, least, most)
-    volume_lies_between_ends(other, count - 1, sheets, sizes, least, most)
-    division_can_finish(other, count, sheets, sizes, least, most)
+    latest_stays_ahead(book, latest, other, count - 1)
+    from = start_of(latest.ends, count - 1)
+    prove is_last_end(book, from, latest.ends[count - 1], latest.range)
+    volume_lies_between_ends(book, other, count - 1, latest.range)
+    division_can_finish(book, other, count, latest.range)
     to = end_of(other, count)
-    if to > bounds[count] {
+    if to > latest.ends[count - 1] {
       // The other's volume would be a later end for this one too.
-      wider_is_no_thinner(end_of(other, count - 1), from, to, to, sheets, sizes)
+      wider_is_no_thinner(book, end_of(other, count - 1), from, to, to)
     }
   }
 }
 
-proof fn latest_are_fewest(
-  bounds: [Int],
-  sheets: [Sheet],
-  sizes: Thicknesses,
-  least: Int,
-  most: Int,
-) {
-  require are_latest(bounds, sheets, sizes, least, most)
-  claim needs_more_than(bounds.size - 2, sheets, sizes, least, most)
+proof fn latest_is_fewest(book: Book, latest: Division) {
+  require is_latest(book, latest)
+  claim needs_at_least(book, latest.ends.size, latest.range)
 
   prove every other: List<Block> {
-    if is_within(other, sheets, sizes, least, most) { other.size >= bounds.size - 1 }
+    if is_within(book, other, latest.range) { other.size >= latest.ends.size }
   } by {
-    latest_stay_ahead(bounds, other, bounds.size - 1, sheets, sizes, least, most)
+    latest_stays_ahead(book, latest, other, latest.ends.size)
   }
 }
 
-proof fn no_division_unless_can_finish(sheets: [Sheet], sizes: Thicknesses, least: Int, most: Int) {
-  claim every other: List<Block> {
-    if is_within(other, sheets, sizes, least, most) { can_finish(0, sheets, sizes, least, most) }
-  } by {
-    division_can_finish(other, 0, sheets, sizes, least, most)
+// These volumes are the book's sheets, cut at those ends.
+spec fn is_cut_at(book: Book, ends: [Int], volumes: [Block]) -> Bool {
+  ends.size == volumes.size and every i, volume in volumes {
+    0 <= start_of(ends, i) < ends[i] <= book.sheets.size
+      and volume.sheets == book.sheets[start_of(ends, i)..ends[i]]
   }
 }
 
-proof fn cut_holds_the_sheets(volumes: [Block], bounds: [Int], count: Int, sheets: [Sheet]) {
-  require is_cut_at(volumes, bounds, sheets), 0 <= count <= volumes.size
+proof fn cut_holds_the_sheets(book: Book, ends: [Int], volumes: [Block], count: Int) {
+  require is_cut_at(book, ends, volumes), 0 <= count <= volumes.size
   decreases count
-  claim 0 <= bounds[count] <= sheets.size and sheets_in(volumes[..count]) == sheets[..bounds[count]]
+  claim 0 <= start_of(ends, count) <= book.sheets.size
+    and sheets_in(volumes[..count]) == book.sheets[..start_of(ends, count)]
 
-  if count > 0 { cut_holds_the_sheets(volumes, bounds, count - 1, sheets) }
+  if count > 0 { cut_holds_the_sheets(book, ends, volumes, count - 1) }
 }
 
-spec fn is_cut_at(volumes: [Block], bounds: [Int], sheets: [Sheet]) -> Bool {
-  bounds.size == volumes.size + 1 and bounds[0] == 0 and every i, volume in volumes {
-    0 <= bounds[i] < bounds[i + 1] <= sheets.size
-      and volume.sheets == sheets[bounds[i]..bounds[i + 1]]
+proof fn cut_is_within_range(book: Book, latest: Division, volumes: [Block]) {
+  require is_latest(book, latest), is_cut_at(book, latest.ends, volumes)
+  claim is_within(book, volumes, latest.range)
+
+  ends = latest.ends
+  cut_holds_the_sheets(book, ends, volumes, volumes.size)
+  prove every i in 0..volumes.size { is_volume(book, start_of(ends, i), ends[i], latest.range) }
+  prove every i in 1..volumes.size {
+    ends[i - 1] > 0 and book.sheets[ends[i - 1]].front.starts_chapter
   }
 }
 
 // No division has fewer volumes, and none with as many is all under `most`, or all over `least`.
-spec fn is_narrowest(
-  count: Int,
-  sheets: [Sheet],
-  sizes: Thicknesses,
-  least: Int,
-  most: Int,
-) -> Bool {
-  0 <= least <= most <= sizes.max.units
-    and needs_more_than(count - 1, sheets, sizes, 0, sizes.max.units)
-    and (most == 0 or needs_more_than(count, sheets, sizes, 0, most - 1))
-    and (least == most or needs_more_than(count, sheets, sizes, least + 1, most))
+spec fn is_narrowest(book: Book, count: Int, range: Range) -> Bool {
+  range.least <= range.most <= book.sizes.max
+    and needs_at_least(book, count, book.full_range())
+    and needs_more_below(book, count, range.most)
+    and needs_more_above(book, count, range.least, range.most)
 }
 
-proof fn narrowest_range_is_best(
-  volumes: [Block],
-  bounds: [Int],
-  sheets: [Sheet],
-  sizes: Thicknesses,
-  least: Int,
-  most: Int,
-) {
-  require are_latest(bounds, sheets, sizes, least, most), is_cut_at(volumes, bounds, sheets)
-  require is_narrowest(volumes.size, sheets, sizes, least, most)
-  claim is_division(volumes, sheets, sizes, sizes.max.units)
-  claim minimizes_count(volumes, sheets, sizes)
-  claim minimizes_thickest(volumes, sheets, sizes)
-  claim maximizes_thinnest(volumes, sheets, sizes)
-  claim breaks_latest(volumes, sheets, sizes)
+proof fn narrowest_range_is_best(book: Book, best: Division, volumes: [Block]) {
+  require is_latest(book, best), is_cut_at(book, best.ends, volumes)
+  require is_narrowest(book, volumes.size, best.range)
+  claim is_division(volumes, book.sheets, book.sizes, book.sizes.max.units)
+  claim minimizes_count(volumes, book.sheets, book.sizes)
+  claim minimizes_thickest(volumes, book.sheets, book.sizes)
+  claim maximizes_thinnest(volumes, book.sheets, book.sizes)
+  claim breaks_latest(volumes, book.sheets, book.sizes)
 
-  latest_make_division(volumes, bounds, sheets, sizes, least, most)
+  Book { sheets, sizes } = book
+  cut_is_within_range(book, best, volumes)
   prove every other: List<Block> { are_at_least(other, sizes, 0) }
   prove every other: List<Block> {
-    if is_rival(other, volumes, sheets, sizes) { is_division(other, sheets, sizes, most) }
+    if is_rival(other, volumes, sheets, sizes) {
+      is_division(other, sheets, sizes, best.range.most.units)
+    }
   }
 
   prove every other: List<Block> {
-    if other.size <= volumes.size and is_within(other, sheets, sizes, least, most) {
+    if other.size <= volumes.size and is_within(book, other, best.range) {
       every n in 0..=other.size { sheets_in(other[..n]).size <= sheets_in(volumes[..n]).size }
     }
   } by {
     prove every n in 0..=other.size {
       sheets_in(other[..n]).size <= sheets_in(volumes[..n]).size
     } by {
-      latest_stay_ahead(bounds, other, n, sheets, sizes, least, most)
-      cut_holds_the_sheets(volumes, bounds, n, sheets)
+      latest_stays_ahead(book, best, other, n)
+      cut_holds_the_sheets(book, best.ends, volumes, n)
     }
   }
-}
-
-proof fn latest_make_division(
-  volumes: [Block],
-  bounds: [Int],
-  sheets: [Sheet],
-  sizes: Thicknesses,
-  least: Int,
-  most: Int,
-) {
-  require are_latest(bounds, sheets, sizes, least, most), is_cut_at(volumes, bounds, sheets)
-  claim is_within(volumes, sheets, sizes, least, most)
-
-  cut_holds_the_sheets(volumes, bounds, volumes.size, sheets)
-  prove every i in 0..volumes.size {
-    is_volume(bounds[i], bounds[i + 1], sheets, sizes, least, most)
-  }
-
-  prove every i in 1..volumes.size { bounds[i] > 0 and sheets[bounds[i]].front.starts_chapter }
 }

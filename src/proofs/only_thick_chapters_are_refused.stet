@@ -1,73 +1,69 @@
 // Why a book can be divided just when none of its chapters is too thick.
 part of volumes
 
-proof fn thick_chapter_rules_out_division(from: Int, to: Int, sheets: [Sheet], sizes: Thicknesses) {
-  require is_too_thick(from, to, sheets, sizes)
-  claim has_no_division(sheets, sizes)
+proof fn thick_chapter_rules_out_division(book: Book, from: Int, to: Int) {
+  require is_too_thick(from, to, book.sheets, book.sizes)
+  claim has_no_division(book.sheets, book.sizes)
 
-  thick_chapter_blocks_the_way(0, from, to, sheets, sizes)
-  no_division_unless_can_finish(sheets, sizes, 0, sizes.max.units)
+  thick_chapter_blocks_the_way(book, 0, from, to)
+  no_division_unless_can_finish(book, book.full_range())
 }
 
 // A volume that starts at `start` either stops short of the chapter, or has to hold all of it.
-proof fn thick_chapter_blocks_the_way(
-  start: Int,
-  from: Int,
-  to: Int,
-  sheets: [Sheet],
-  sizes: Thicknesses,
-) {
-  require is_too_thick(from, to, sheets, sizes), 0 <= start <= from
+proof fn thick_chapter_blocks_the_way(book: Book, start: Int, from: Int, to: Int) {
+  require is_too_thick(from, to, book.sheets, book.sizes), 0 <= start <= from
   decreases from - start
-  claim not can_finish(start, sheets, sizes, 0, sizes.max.units)
+  claim not can_finish(book, start, book.full_range())
 
-  prove every end in start + 1..=sheets.size {
-    not is_step(start, end, sheets, sizes, 0, sizes.max.units)
+  prove every end in start + 1..=book.sheets.size {
+    not is_step(book, start, end, book.full_range())
   } by {
     if end <= from {
-      thick_chapter_blocks_the_way(end, from, to, sheets, sizes)
+      thick_chapter_blocks_the_way(book, end, from, to)
     } else if end >= to {
-      wider_is_no_thinner(start, if start == 0 { 0 } else { from }, to, end, sheets, sizes)
+      wider_is_no_thinner(book, start, if start == 0 { 0 } else { from }, to, end)
     }
   }
 }
 
 // The first volume takes the sheets up to `end`, and as many more chapters as it has room for.
-proof fn thin_chapters_can_be_divided(end: Int, sheets: [Sheet], sizes: Thicknesses) {
-  require not has_thick_chapter(sheets, sizes)
-  require end == 0 or is_volume(0, end, sheets, sizes, 0, sizes.max.units)
-  decreases sheets.size - end
-  claim can_finish(0, sheets, sizes, 0, sizes.max.units)
+proof fn thin_chapters_can_be_divided(book: Book, end: Int) {
+  require not has_thick_chapter(book.sheets, book.sizes)
+  require end == 0 or is_volume(book, 0, end, book.full_range())
+  decreases book.sheets.size - end
+  claim can_finish(book, 0, book.full_range())
 
-  next = next_break(end, sheets)
+  Book { sheets, sizes } = book
+  next = chapter_end(sheets, end)
   if end < sheets.size {
     prove is_chapter(end, next, sheets) and not is_too_thick(end, next, sheets, sizes)
   }
 
-  if end < sheets.size and span(0, next, sheets, sizes) <= sizes.max.units {
-    thin_chapters_can_be_divided(next, sheets, sizes)
+  if end < sheets.size and span(book, 0, next) <= sizes.max.units {
+    thin_chapters_can_be_divided(book, next)
   } else if end > 0 {
-    later_chapters_can_finish(end, sheets, sizes)
+    later_chapters_can_finish(book, end)
   }
 }
 
 // Once the first volume is full, each chapter that's left fits in a volume of its own.
-proof fn later_chapters_can_finish(start: Int, sheets: [Sheet], sizes: Thicknesses) {
-  require not has_thick_chapter(sheets, sizes), start > 0, can_end_at(sheets, start)
-  require start == sheets.size
-    or span(0, next_break(start, sheets), sheets, sizes) > sizes.max.units
-  decreases sheets.size - start
-  claim can_finish(start, sheets, sizes, 0, sizes.max.units)
+proof fn later_chapters_can_finish(book: Book, start: Int) {
+  require not has_thick_chapter(book.sheets, book.sizes), start > 0, can_end_at(book.sheets, start)
+  require start == book.sheets.size
+    or span(book, 0, chapter_end(book.sheets, start)) > book.sizes.max.units
+  decreases book.sheets.size - start
+  claim can_finish(book, start, book.full_range())
 
+  Book { sheets, sizes } = book
   if start < sheets.size {
-    end = next_break(start, sheets)
+    end = chapter_end(sheets, start)
     prove is_chapter(start, end, sheets) and not is_too_thick(start, end, sheets, sizes)
-    later_chapters_can_finish(end, sheets, sizes)
+    later_chapters_can_finish(book, end)
   }
 }
 
 // The first position after `from` where a volume may end.
-spec fn next_break(from: Int, sheets: [Sheet]) -> Int {
+spec fn chapter_end(sheets: [Sheet], from: Int) -> Int {
   decreases max(sheets.size - from, 0)
   claim if 0 <= from < sheets.size {
     from < result <= sheets.size
@@ -75,9 +71,6 @@ spec fn next_break(from: Int, sheets: [Sheet]) -> Int {
       and every at in from + 1..result { not can_end_at(sheets, at) }
   }
 
-  if from >= sheets.size or can_end_at(sheets, from + 1) {
-    from + 1
-  } else {
-    next_break(from + 1, sheets)
-  }
+  if from >= sheets.size or can_end_at(sheets, from + 1) { return from + 1 }
+  chapter_end(sheets, from + 1)
 }
