@@ -44,9 +44,9 @@ pub data Rush { percent: Percent = 0, per_order: Price = 0 }
 
 // The papers, the covers or the rush services, by name.
 pub type Offers<T> = Map<Text, T>
-  where have_distinct_names(it), "two names differ only in how an accent was typed"
+  where has_one_spelling_per_name(it), "two names differ only in how an accent was typed"
 
-fn have_distinct_names<T>(offers: Map<Text, T>) -> Bool {
+fn has_one_spelling_per_name<T>(offers: Map<Text, T>) -> Bool {
   Set.of(offers.map((name, _) => unicode.nfc(name))).size == offers.size
 }
 

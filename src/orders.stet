@@ -7,9 +7,10 @@ import ./charges { has_no_color_charge }
 import ./money { Price, TooLarge }
 import ./pages { Page }
 import ./quotes { NoPages, Order, Quote, can_make, is_not_offered, lay_out, rush_for, sizes_for }
-import ./sets { CopySet, CopySets, shown }
+import ./sets { CopySet, CopySets }
 import ./sheets { Sheet }
 import ./totals { adds_up }
+import ./typed_text { shown_name }
 import ./volumes { ChapterTooThick, CoverTooThick, names_thick_chapter, names_thick_cover }
 
 // The quote's total is this set's line in the order, and so has no flat rush fee.
@@ -28,9 +29,9 @@ pub data SetRefused { name: Text, reason: Reason }
 pub SetRefused is Shown {
   fn text(self) -> Text {
     match @reason {
-      :not_offered(refusal) => "{shown(@name)}: {refusal}"
-      :too_thick(refusal) => "{shown(@name)}: {refusal}"
-      :cover_too_thick(refusal) => "{shown(@name)}: {refusal}"
+      :not_offered(refusal) => "{shown_name(@name)}: {refusal}"
+      :too_thick(refusal) => "{shown_name(@name)}: {refusal}"
+      :cover_too_thick(refusal) => "{shown_name(@name)}: {refusal}"
     }
   }
 }

@@ -11,6 +11,7 @@ import ./money { TooLarge, fits }
 import ./pages { Page }
 import ./sheets { Sheet, has_every_back_blank, has_no_needless_blank, is_laid_out_well, pages_in }
 import ./totals { Totals, adds_up, undiscounted_cents }
+import ./typed_text
 import ./volumes {
   Block, ChapterTooThick, CoverTooThick, Millimeters, Thicknesses, breaks_at_chapters,
   breaks_latest, has_no_division, maximizes_thinnest, microns, minimizes_count, minimizes_thickest,
@@ -127,7 +128,7 @@ pub fn quote(thesis: [Page], bindery: Bindery, order: Order) -> Quote
   claim if succeeds {
     every i, volume in result.volumes {
       volume.spine == lettering.spine_for(order.spine, i + 1, result.volumes.size)
-        and volume.characters == lettering.count_characters(volume.spine)
+        and volume.characters == typed_text.count_characters(volume.spine)
     }
   }
 
@@ -181,7 +182,7 @@ fn bind(blocks: [Block], sizes: Thicknesses, order: Order) -> List<Volume> {
 
   claim every i, volume in result {
     volume.spine == lettering.spine_for(order.spine, i + 1, result.size)
-      and volume.characters == lettering.count_characters(volume.spine)
+      and volume.characters == typed_text.count_characters(volume.spine)
   }
 
   List.filled_by(blocks.size, index => {
@@ -190,7 +191,7 @@ fn bind(blocks: [Block], sizes: Thicknesses, order: Order) -> List<Volume> {
       contents: blocks[index],
       thickness: blocks[index].bound_thickness(sizes, is_later: index > 0),
       spine,
-      characters: lettering.count_characters(spine),
+      characters: typed_text.count_characters(spine),
       has_title_sheet: order.title_sheets and index > 0,
     }
   })

@@ -2,13 +2,13 @@
 
 pub module
 
-import printf
 import unicode
 import ./money { Money, Percent }
 import ./orders { OrderQuote, SetQuote }
 import ./quotes { Order, Quote, Volume }
-import ./sets { CopySet, shown }
+import ./sets { CopySet }
 import ./sheets { Sheet }
+import ./typed_text { safe_to_print, shown_name }
 
 // The volumes of one copy, and then the bill.
 pub fn summary(quoted: Quote, order: Order) -> Text {
@@ -26,26 +26,24 @@ pub fn order_summary(quoted: OrderQuote, with_sheets: Bool = false) -> Text {
     text.add("{volume_list(quote)}\n{bill(copy_rows(quote))}\n")
 
     working = "{set.copies.with_commas()} x {quote.totals.per_copy}"
-    rows.push(row(shown(set.name), working, quote.totals.total))
+    rows.push(row(shown_name(set.name), working, quote.totals.total))
   }
 
   text + bill(rows + closing_rows(quoted.rush_per_order, quoted.copies, quoted.total))
 }
 
 fn heading(set: CopySet) -> Text {
-  stock = printf.replace_control_chars("{set.paper}, {set.cover}")
+  stock = safe_to_print("{set.paper}, {set.cover}")
   sides = if set.one_sided { "one-sided" } else { "two-sided" }
   color = if set.no_color { ", no color" } else { "" }
-  "{shown(set.name)}: {set.copies.with_noun("copy", "copies")}, {stock}, {sides}{color}\n"
+  "{shown_name(set.name)}: {set.copies.with_noun("copy", "copies")}, {stock}, {sides}{color}\n"
 }
 
 fn volume_list(quoted: Quote) -> Text {
   var text = ""
   for index, volume in quoted.volumes {
     text.add(describe(index + 1, volume))
-    if not volume.spine.is_empty() {
-      text.add("  Spine: {printf.replace_control_chars(volume.spine)}\n")
-    }
+    if not volume.spine.is_empty() { text.add("  Spine: {safe_to_print(volume.spine)}\n") }
   }
 
   text

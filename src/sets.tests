@@ -81,7 +81,3 @@ test "two names that are shown alike are refused, wherever they are" {
 test "names that a reader can tell apart are accepted" {
   expect parse_named(["Mine", "mine", "Mi ne", `Mine\u0001`, "Zoe", `Zo\u00eb`]).size == 6
 }
-
-test "a name is shown safely on one line" {
-  expect shown(" My\r\n\u{2028}copy\u{1b}[2J ") == "My copy\u{fffd}[2J"
-}
