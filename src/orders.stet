@@ -9,7 +9,7 @@ import ./pages { Page }
 import ./quotes { NoPages, Order, Quote, can_make, is_not_offered, lay_out, rush_for, sizes_for }
 import ./sets { CopySet, CopySets }
 import ./sheets { Sheet }
-import ./totals { adds_up }
+import ./totals { adds_up, is_best_discount }
 import ./typed_text { shown_name }
 import ./volumes { ChapterTooThick, CoverTooThick, names_thick_chapter, names_thick_cover }
 
@@ -76,9 +76,8 @@ pub fn quote(thesis: [Page], bindery: Bindery, sets: CopySets, rush: Text? = non
     rush_for(bindery, rush) is some(ordered)
       and result.rush_per_order == ordered.per_order
       and every line in result.sets {
-        adds_up(line.quote.totals, line.set.copies, result.copies, bindery.discounts, Rush {
-          percent: ordered.percent,
-        })
+        is_best_discount(line.quote.totals.discount_percent, result.copies, bindery.discounts)
+          and adds_up(line.quote.totals, line.set.copies, Rush { percent: ordered.percent })
       }
   }
 
@@ -127,16 +126,17 @@ fn add_up(take lines: List<SetQuote>, copies: Copies, tiers: [Discount], rush: R
 
   claim if succeeds {
     every line in result.sets {
-      adds_up(line.quote.totals, line.set.copies, copies, tiers, Rush { percent: rush.percent })
+      is_best_discount(line.quote.totals.discount_percent, copies, tiers)
+        and adds_up(line.quote.totals, line.set.copies, Rush { percent: rush.percent })
     }
   }
 
+  discount = totals.discount_for(copies, tiers)
   per_copy_rush = Rush { percent: rush.percent }
   var total = rush.per_order
   for edit line in lines {
     subtotal = line.quote.totals.subtotal
-    line.quote.totals =
-      totals.work_out_part(subtotal, line.set.copies, copies, tiers, per_copy_rush)
+    line.quote.totals = totals.work_out(subtotal, line.set.copies, discount, per_copy_rush)
     total = money.add(total, line.quote.totals.total)
   }
 

@@ -10,7 +10,7 @@ import ./lettering
 import ./money { TooLarge, fits }
 import ./pages { Page }
 import ./sheets { Sheet, has_every_back_blank, has_no_needless_blank, is_laid_out_well, pages_in }
-import ./totals { Totals, adds_up, undiscounted_cents }
+import ./totals { Totals, adds_up, is_best_discount, undiscounted_cents }
 import ./typed_text
 import ./volumes {
   Block, ChapterTooThick, CoverTooThick, Millimeters, Thicknesses, breaks_at_chapters,
@@ -159,11 +159,12 @@ pub fn quote(thesis: [Page], bindery: Bindery, order: Order) -> Quote
   characters = bound.sum(volume => volume.characters)
   bill.push(charges.charge(:lettering, characters, bindery.lettering_per_character))
   subtotal = charges.total(bill)
+  discount = totals.discount_for(order.copies, bindery.discounts)
 
   Quote {
     volumes: bound,
     charges: bill,
-    totals: totals.work_out(subtotal, order.copies, bindery.discounts, rush),
+    totals: totals.work_out(subtotal, order.copies, discount, rush),
   }
 }
 
@@ -316,7 +317,8 @@ spec fn is_bindable(volume: Volume, bindery: Bindery, order: Order) -> Bool {
 
 spec fn applies_discount_and_rush(amounts: Totals, bindery: Bindery, order: Order) -> Bool {
   rush_for(bindery, order.rush) is some(rush)
-    and adds_up(amounts, order.copies, order.copies, bindery.discounts, rush)
+    and is_best_discount(amounts.discount_percent, order.copies, bindery.discounts)
+    and adds_up(amounts, order.copies, rush)
 }
 
 // What one copy of these volumes costs, before any discount or rush.

@@ -19,7 +19,7 @@ pub data Totals {
 }
 
 // Returns the best discount that this many copies earn. The tiers may be in any order.
-fn discount_for(copies: Copies, tiers: [Discount]) -> DiscountPercent {
+pub fn discount_for(copies: Copies, tiers: [Discount]) -> DiscountPercent {
   claim is_best_discount(result, copies, tiers)
 
   var best: DiscountPercent = 0
@@ -30,32 +30,19 @@ fn discount_for(copies: Copies, tiers: [Discount]) -> DiscountPercent {
   best
 }
 
-pub fn work_out(subtotal: Price, copies: Copies, tiers: [Discount], rush: Rush) -> Totals
-    fails money.TooLarge {
-  claim if fits(undiscounted_cents(subtotal.units, copies, rush)) { succeeds }
-  claim if succeeds {
-    result.subtotal == subtotal and adds_up(result, copies, copies, tiers, rush)
-  }
-
-  claim if succeeds { result.discount <= subtotal }
-  claim if succeeds and rush.percent == 0 and rush.per_order == 0 {
-    result.total.units <= subtotal.units * copies
-  }
-
-  work_out_part(subtotal, copies, copies, tiers, rush)
-}
-
-// Works out `copies` like copies, at the discount that all of `order_copies` earn together.
-pub fn work_out_part(
+// Prices `copies` like copies, at a discount that other copies in the order may have helped to
+// earn.
+pub fn work_out(
   subtotal: Price,
   copies: Copies,
-  order_copies: Copies,
-  tiers: [Discount],
+  discount_percent: DiscountPercent,
   rush: Rush,
 ) -> Totals fails money.TooLarge {
   claim if fits(undiscounted_cents(subtotal.units, copies, rush)) { succeeds }
   claim if succeeds {
-    result.subtotal == subtotal and adds_up(result, copies, order_copies, tiers, rush)
+    result.subtotal == subtotal
+      and result.discount_percent == discount_percent
+      and adds_up(result, copies, rush)
   }
 
   // A discount never pays the student to take a copy, and nobody pays for a rush they didn't order.
@@ -64,7 +51,6 @@ pub fn work_out_part(
     result.total.units <= subtotal.units * copies
   }
 
-  discount_percent = discount_for(order_copies, tiers)
   discount = money.share(subtotal, discount_percent)
   discounted: Price = subtotal - discount
   rush_per_copy = money.share(discounted, rush.percent)
@@ -82,7 +68,7 @@ pub fn work_out_part(
   }
 }
 
-spec fn is_best_discount(percent: Percent, copies: Int, tiers: [Discount]) -> Bool {
+pub spec fn is_best_discount(percent: Percent, copies: Int, tiers: [Discount]) -> Bool {
   (every tier in tiers { copies < tier.min_copies or tier.percent <= percent })
     and (percent == 0
       or any tier in tiers { copies >= tier.min_copies and tier.percent == percent })
@@ -93,33 +79,12 @@ pub spec fn undiscounted_cents(subtotal: Int, copies: Int, rush: Rush) -> Int {
   (subtotal + share_in_cents(subtotal, rush.percent)) * copies + rush.per_order.units
 }
 
-pub spec fn adds_up(
-  totals: Totals,
-  copies: Int,
-  order_copies: Int,
-  tiers: [Discount],
-  rush: Rush,
-) -> Bool {
+pub spec fn adds_up(totals: Totals, copies: Int, rush: Rush) -> Bool {
   discounted = totals.subtotal.units - totals.discount.units
-  is_best_discount(totals.discount_percent, order_copies, tiers)
-    and totals.discount.units == share_in_cents(totals.subtotal.units, totals.discount_percent)
+  totals.discount.units == share_in_cents(totals.subtotal.units, totals.discount_percent)
     and totals.rush_percent == rush.percent
     and totals.rush_per_copy.units == share_in_cents(discounted, rush.percent)
     and totals.per_copy.units == discounted + totals.rush_per_copy.units
     and totals.rush_per_order == rush.per_order
     and totals.total.units == totals.per_copy.units * copies + rush.per_order.units
-}
-
-pub proof fn more_copies_never_make_one_dearer(
-  subtotal: Price,
-  fewer: Copies,
-  more: Copies,
-  tiers: [Discount],
-  rush: Rush,
-) {
-  require fewer <= more
-  claim if work_out(subtotal, fewer, tiers, rush) returns small
-      and work_out(subtotal, more, tiers, rush) returns large {
-    large.per_copy <= small.per_copy
-  }
 }

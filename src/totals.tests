@@ -12,7 +12,7 @@ test "an order gets the best discount that it reaches" {
 }
 
 test "a rush is charged on the discounted price, and its flat fee only once" {
-  expect work_out(40, 10, tiers, Rush { percent: 150, per_order: 20 }) == Totals {
+  expect work_out(40, 10, discount_for(10, tiers), Rush { percent: 150, per_order: 20 }) == Totals {
     subtotal: 40,
     discount_percent: 15,
     discount: 6,
@@ -25,14 +25,14 @@ test "a rush is charged on the discounted price, and its flat fee only once" {
 }
 
 test "half a cent is rounded up, on each copy" {
-  totals = work_out(0.30, 10, tiers, Rush { percent: 10 })
+  totals = work_out(0.30, 10, discount_for(10, tiers), Rush { percent: 10 })
   expect (totals.discount, totals.rush_per_copy, totals.total) == (0.05, 0.03, 2.80)
-  expect work_out(0.29, 10, tiers, Rush {}).discount == 0.04
+  expect work_out(0.29, 10, discount_for(10, tiers), Rush {}).discount == 0.04
 }
 
 test "a full discount leaves only the flat fee" {
   free = [Discount { min_copies: 1, percent: 100 }]
-  expect work_out(33.33, 4, free, Rush { percent: 50, per_order: 5 }).total == 5
+  expect work_out(33.33, 4, discount_for(4, free), Rush { percent: 50, per_order: 5 }).total == 5
 }
 
 test "any prices give a total or are refused, without a panic" (
@@ -41,6 +41,9 @@ test "any prices give a total or are refused, without a panic" (
   offered: List<Discount>,
   rush: Rush,
 ) {
-  totals = work_out(subtotal, copies, offered, rush) catch money.TooLarge {} { return }
+  totals = work_out(subtotal, copies, discount_for(copies, offered), rush) catch money.TooLarge {} {
+    return
+  }
+
   expect totals.total >= totals.per_copy
 }
