@@ -42,6 +42,8 @@ pub data Discount { min_copies: Copies, percent: DiscountPercent }
 // A faster service, which adds a percentage to each copy, a flat fee to the order, or both.
 pub data Rush { percent: Percent = 0, per_order: Price = 0 }
 
+pub fn Rush.without_flat_fee(self) -> Rush { Rush { percent: @percent } }
+
 // The papers, the covers or the rush services, by name.
 pub type Offers<T> = Map<Text, T>
   where has_one_spelling_per_name(it), "two names differ only in how an accent was typed"

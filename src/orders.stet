@@ -8,7 +8,6 @@ import ./money { Price, TooLarge }
 import ./pages { Page }
 import ./quotes { NoPages, Order, Quote, can_make, is_not_offered, lay_out, rush_for, sizes_for }
 import ./sets { CopySet, CopySets }
-import ./sheets { Sheet }
 import ./totals { adds_up, is_best_discount }
 import ./typed_text { shown_name }
 import ./volumes { ChapterTooThick, CoverTooThick, names_thick_chapter, names_thick_cover }
@@ -27,12 +26,14 @@ pub type Reason =
 pub data SetRefused { name: Text, reason: Reason }
 
 pub SetRefused is Shown {
-  fn text(self) -> Text {
-    match @reason {
-      :not_offered(refusal) => "{shown_name(@name)}: {refusal}"
-      :too_thick(refusal) => "{shown_name(@name)}: {refusal}"
-      :cover_too_thick(refusal) => "{shown_name(@name)}: {refusal}"
-    }
+  fn text(self) -> Text { "{shown_name(@name)}: {@reason.message()}" }
+}
+
+fn Reason.message(self) -> Text {
+  match self {
+    :not_offered(refusal) => "{refusal}"
+    :too_thick(refusal) => "{refusal}"
+    :cover_too_thick(refusal) => "{refusal}"
   }
 }
 
@@ -47,15 +48,8 @@ pub fn quote(thesis: [Page], bindery: Bindery, sets: CopySets, rush: Text? = non
   claim if fails SetRefused(refusal) {
     any at in 0..sets.size {
       refusal.name == sets[at].name
-        and is_true_of(
-          refusal.reason,
-          lay_out(thesis, order_for(sets[at], 1, none)),
-          bindery,
-          sets[at],
-        )
-        and every i in 0..at {
-          can_make_set(lay_out(thesis, order_for(sets[i], 1, none)), bindery, sets[i])
-        }
+        and is_true_of(refusal.reason, thesis, bindery, sets[at])
+        and every i in 0..at { can_make_set(thesis, bindery, sets[i]) }
     }
   }
 
@@ -65,7 +59,7 @@ pub fn quote(thesis: [Page], bindery: Bindery, sets: CopySets, rush: Text? = non
   claim if succeeds {
     every i, line in result.sets {
       line.set == sets[i]
-        and quotes.quote(thesis, bindery, order_for(sets[i], 1, none)) returns one
+        and quotes.quote(thesis, bindery, one_copy_of(sets[i])) returns one
         and is_same_copy(line.quote, one)
     }
   }
@@ -75,10 +69,7 @@ pub fn quote(thesis: [Page], bindery: Bindery, sets: CopySets, rush: Text? = non
   claim if succeeds {
     rush_for(bindery, rush) is some(ordered)
       and result.rush_per_order == ordered.per_order
-      and every line in result.sets {
-        is_best_discount(line.quote.totals.discount_percent, result.copies, bindery.discounts)
-          and adds_up(line.quote.totals, line.set.copies, Rush { percent: ordered.percent })
-      }
+      and every line in result.sets { is_priced(line, result.copies, bindery.discounts, ordered) }
   }
 
   // The total is the sets' lines and one flat fee.
@@ -96,28 +87,35 @@ pub fn quote(thesis: [Page], bindery: Bindery, sets: CopySets, rush: Text? = non
   if thesis.is_empty() { fail NoPages {} }
   service = if rush is some(name) { bindery.rush_service(name) } else { Rush {} }
 
-  var quoted = List<SetQuote>()
+  // Every set is tried before any is priced, so that a set's refusal comes before a total that's
+  // too large.
+  var singles = List<Quote>()
   for at, set in sets {
-    invariant every i in 0..at {
-      can_make_set(lay_out(thesis, order_for(sets[i], 1, none)), bindery, sets[i])
+    invariant every i in 0..at { can_make_set(thesis, bindery, sets[i]) }
+
+    // Each quote so far is that of one copy of its set, ordered alone.
+    invariant singles.size == at and every i, single in singles {
+      quotes.quote(thesis, bindery, one_copy_of(sets[i])) returns one and is_same_copy(single, one)
     }
 
-    quoted.push(SetQuote { set, quote: quote_one_copy(thesis, bindery, set) })
+    singles.push(quote_one_copy(thesis, bindery, set))
   }
 
-  add_up(quoted, count_copies(sets), bindery.discounts, service)
+  add_up(sets, singles, bindery.discounts, service)
 }
 
-// Prices each set at the discount that the order's `copies` earn, and adds the flat fee once.
-fn add_up(take lines: List<SetQuote>, copies: Copies, tiers: [Discount], rush: Rush) -> OrderQuote {
+// Prices each set at the discount that all the copies earn, and adds the flat fee once. `singles`
+// has a quote for one copy of each set.
+fn add_up(sets: CopySets, take singles: List<Quote>, tiers: [Discount], rush: Rush) -> OrderQuote {
+  proved require singles.size == sets.size
   claim if succeeds {
-    result.sets.size == (old lines).size and every i, line in result.sets {
-      line.set == (old lines)[i].set and is_same_copy(line.quote, (old lines)[i].quote)
+    result.sets.size == sets.size and every i, line in result.sets {
+      line.set == sets[i] and is_same_copy(line.quote, (old singles)[i])
     }
   }
 
   claim if succeeds {
-    result.copies == copies and result.rush_per_order == rush.per_order
+    result.copies == sets.sum(set => set.copies) and result.rush_per_order == rush.per_order
   }
 
   claim if succeeds {
@@ -125,19 +123,17 @@ fn add_up(take lines: List<SetQuote>, copies: Copies, tiers: [Discount], rush: R
   }
 
   claim if succeeds {
-    every line in result.sets {
-      is_best_discount(line.quote.totals.discount_percent, copies, tiers)
-        and adds_up(line.quote.totals, line.set.copies, Rush { percent: rush.percent })
-    }
+    every line in result.sets { is_priced(line, result.copies, tiers, rush) }
   }
 
+  copies = count_copies(sets)
   discount = totals.discount_for(copies, tiers)
-  per_copy_rush = Rush { percent: rush.percent }
-  var total = rush.per_order
-  for edit line in lines {
-    subtotal = line.quote.totals.subtotal
-    line.quote.totals = totals.work_out(subtotal, line.set.copies, discount, per_copy_rush)
-    total = money.add(total, line.quote.totals.total)
+  var lines = List<SetQuote>(), total = rush.per_order
+  for at, single in take singles {
+    set = sets[at]
+    amounts = totals.work_out(single.totals.subtotal, set.copies, discount, rush.without_flat_fee())
+    lines.push(SetQuote { set, quote: Quote { ..single, totals: amounts } })
+    total = money.add(total, amounts.total)
   }
 
   OrderQuote { sets: lines, copies, rush_per_order: rush.per_order, total }
@@ -159,13 +155,13 @@ pub fn alone(set: CopySet, rush: Text? = none) -> Order {
 
 // Just one copy is quoted, since the whole set could be too dear without the order's discount.
 fn quote_one_copy(thesis: [Page], bindery: Bindery, set: CopySet) -> Quote {
+  claim if succeeds { can_make_set(thesis, bindery, set) }
   claim if succeeds {
-    can_make_set(lay_out(thesis, order_for(set, 1, none)), bindery, set)
+    quotes.quote(thesis, bindery, one_copy_of(set)) returns one and is_same_copy(result, one)
   }
 
   claim if fails SetRefused(refusal) {
-    refusal.name == set.name
-      and is_true_of(refusal.reason, lay_out(thesis, order_for(set, 1, none)), bindery, set)
+    refusal.name == set.name and is_true_of(refusal.reason, thesis, bindery, set)
   }
 
   quotes.quote(thesis, bindery, Order { ..alone(set), copies: 1 }) catch e {
@@ -252,12 +248,15 @@ spec fn order_for(set: CopySet, copies: Copies, rush: Text?) -> Order {
   Order { paper, cover, copies, spine, rush, one_sided, no_color, title_sheets }
 }
 
-spec fn can_make_set(book: [Sheet], bindery: Bindery, set: CopySet) -> Bool {
-  can_make(book, bindery, order_for(set, 1, none))
+spec fn one_copy_of(set: CopySet) -> Order { order_for(set, 1, none) }
+
+spec fn can_make_set(thesis: [Page], bindery: Bindery, set: CopySet) -> Bool {
+  can_make(lay_out(thesis, one_copy_of(set)), bindery, one_copy_of(set))
 }
 
-spec fn is_true_of(reason: Reason, book: [Sheet], bindery: Bindery, set: CopySet) -> Bool {
-  order = order_for(set, 1, none)
+spec fn is_true_of(reason: Reason, thesis: [Page], bindery: Bindery, set: CopySet) -> Bool {
+  order = one_copy_of(set)
+  book = lay_out(thesis, order)
   not can_make(book, bindery, order) and match reason {
     :not_offered(refusal) => is_not_offered(refusal, bindery, order)
     :too_thick(refusal) =>
@@ -265,6 +264,13 @@ spec fn is_true_of(reason: Reason, book: [Sheet], bindery: Bindery, set: CopySet
     :cover_too_thick(refusal) =>
       sizes_for(bindery, order) is some(sizes) and names_thick_cover(refusal, sizes)
   }
+}
+
+// The line has the discount that the order's copies earn, and the rush's percentage but not its
+// fee.
+spec fn is_priced(line: SetQuote, order_copies: Int, tiers: [Discount], rush: Rush) -> Bool {
+  is_best_discount(line.quote.totals.discount_percent, order_copies, tiers)
+    and adds_up(line.quote.totals, line.set.copies, Rush { ..rush, per_order: 0 })
 }
 
 spec fn is_same_copy(a: Quote, b: Quote) -> Bool {
