@@ -10,6 +10,8 @@ import ./quotes
 import ./report
 import ./sets
 
+const command_name = "thesis-quote"
+
 // Quotes the printing and binding of a thesis.
 data Options {
   page_list: cli.File,      // the thesis's pages, marked chapter, color or foldout
@@ -27,6 +29,7 @@ data Options {
 }
   where order is not none or paper is not none, "--paper is needed",
     order is not none or cover is not none, "--cover is needed",
+    // Each set says these things for itself, so none may be given for the whole order.
     order is none
       or (paper is none
         and cover is none
@@ -35,6 +38,8 @@ data Options {
         and not one_sided
         and not no_color),
     "--order can't be used with --paper, --cover, --copies, --spine, --one-sided or --no-color",
+    // This is the same rule. It has a message of its own, so that the one above, which is older,
+    // stays word for word for anyone who relies on it.
     order is none or not title_sheets, "--order can't be used with --title-sheets"
 
 Options is cli.Cli {
@@ -52,13 +57,13 @@ type Failure = refused(Text) | bad_input(Text) | lost_output(Text)
 // `cli.read`'s `reject_repeats` would let a flag be repeated. Once it has accepted the arguments,
 // each that starts with two dashes is an option, up to a `--` by itself.
 fn read_options() -> Options {
-  options = cli.read<Options>("thesis-quote")
+  options = cli.read<Options>(command_name)
   var given = Set<Text>()
   for argument in Env.args() {
     if argument == "--" { break }
     (name, _) = argument.cut('=')
     if name.starts_with("--") and not given.add(name) {
-      fail cli.invalid("thesis-quote", "{system.unquoted_line(name)} was given twice")
+      fail cli.invalid(command_name, "{system.unquoted_line(name)} was given twice")
     }
   }
 
@@ -109,21 +114,32 @@ fn quote_like_copies(thesis: [pages.Page], prices: bindery.Bindery, options: Opt
   }
 
   quoted = quotes.quote(thesis, prices, order) catch e { fail Failure.refused("{e}") }
+  if options.sheets {
+    report.summary_with_sheets(quoted, order)
+  } else {
+    report.summary(quoted, order)
+  }
+}
 
-  plan = if options.sheets { "{report.sheet_plan(quoted)}\n" } else { "" }
-  plan + report.summary(quoted, order)
+fn quote_sets(
+  thesis: [pages.Page],
+  prices: bindery.Bindery,
+  file: cli.File,
+  options: Options,
+) -> Text {
+  ordered = read_sets(file)
+  quoted = orders.quote(thesis, prices, ordered, options.rush) catch e {
+    fail Failure.refused("{e}")
+  }
+
+  report.order_summary(quoted, with_sheets: options.sheets)
 }
 
 fn run(options: Options) {
   thesis = read_pages(options.page_list)
   prices = read_bindery(options.price_list)
   output = if options.order is some(file) {
-    ordered = read_sets(file)
-    quoted = orders.quote(thesis, prices, ordered, options.rush) catch e {
-      fail Failure.refused("{e}")
-    }
-
-    report.order_summary(quoted, options.sheets)
+    quote_sets(thesis, prices, file, options)
   } else {
     quote_like_copies(thesis, prices, options)
   }
@@ -134,7 +150,7 @@ fn run(options: Options) {
 }
 
 fn report_error(exit_code: u8, message: Str) -> u8 {
-  io.report(exit_code, "thesis-quote: {system.unquoted_line(message)}")
+  io.report(exit_code, "{system.unquoted_line(command_name)}: {system.unquoted_line(message)}")
 }
 
 fn main() -> u8 {

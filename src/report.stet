@@ -17,6 +17,11 @@ pub fn summary(quoted: Quote, order: Order) -> Text {
   volume_list(quoted) + "\n" + bill(rows)
 }
 
+// The same, after a list of every sheet.
+pub fn summary_with_sheets(quoted: Quote, order: Order) -> Text {
+  "{sheet_plan(quoted)}\n{summary(quoted, order)}"
+}
+
 // Each set with its volumes and the bill for one copy, and then a table that adds up the order.
 pub fn order_summary(quoted: OrderQuote, with_sheets: Bool = false) -> Text {
   var text = "", rows = List<List<Text>>()
