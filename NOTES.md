@@ -55,9 +55,7 @@ None.
 - A character is what a person sees as one, so an accent isn't extra. Spaces, the braille blank,
   control characters and those that Unicode marks as invisible are free. Any other is charged for,
   even one that's for private use or that Unicode hasn't assigned yet.
-- A set's name is shown as a spine's wording is. It's blank if a spine would be left bare for it. Two
-  names are the same if they're shown alike, leaving aside invisible characters and how an accent was
-  typed. Capitals count, so "Mine" and "mine" differ.
+- A set's name is shown as a spine's wording is. It's blank if a spine would be left bare for it.
 - A set's heading, and a refusal, show the name of a paper or a cover as it was typed in the order.
 
 ### Prices
