@@ -98,6 +98,11 @@ pub fn quote(thesis: [Page], bindery: Bindery, sets: CopySets, rush: Text? = non
       quotes.quote(thesis, bindery, one_copy_of(sets[i])) returns one and is_same_copy(single, one)
     }
 
+    // Those of sets without color have no color charge.
+    invariant every i, single in singles {
+      if sets[i].no_color { has_no_color_charge(single.charges) }
+    }
+
     singles.push(quote_one_copy(thesis, bindery, set))
   }
 
@@ -160,6 +165,7 @@ fn quote_one_copy(thesis: [Page], bindery: Bindery, set: CopySet) -> Quote {
     quotes.quote(thesis, bindery, one_copy_of(set)) returns one and is_same_copy(result, one)
   }
 
+  claim if succeeds and set.no_color { has_no_color_charge(result.charges) }
   claim if fails SetRefused(refusal) {
     refusal.name == set.name and is_true_of(refusal.reason, thesis, bindery, set)
   }

@@ -30,8 +30,7 @@ pub fn discount_for(copies: Copies, tiers: [Discount]) -> DiscountPercent {
   best
 }
 
-// Prices `copies` like copies, at a discount that other copies in the order may have helped to
-// earn.
+// Prices `copies` like copies. The discount is given, since all of an order's copies earn it.
 pub fn work_out(
   subtotal: Price,
   copies: Copies,
