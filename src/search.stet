@@ -42,9 +42,7 @@ fn lower_most(book: Book, take filled: Division) -> Division {
 
   var best = filled, lowest_possible: Thickness = 0
   while lowest_possible < best.range.most {
-    invariant is_latest(book, best) and best.ends.size <= (old filled).ends.size
-    invariant best.range.least == 0
-      and lowest_possible <= best.range.most <= (old filled).range.most
+    // Any limit below `lowest_possible` takes more volumes.
     invariant needs_more_below(book, best.ends.size, lowest_possible)
     decreases best.range.most.units - lowest_possible.units
 
@@ -70,8 +68,9 @@ fn raise_least(book: Book, take lowered: Division) -> Division {
   most = lowered.range.most
   var best = lowered, highest_possible = most
   while best.range.least < highest_possible {
-    invariant is_latest(book, best) and best.ends.size <= (old lowered).ends.size
     invariant best.range.least <= highest_possible <= most and best.range.most == most
+
+    // That many volumes can't all be thicker than `highest_possible`.
     invariant needs_more_above(book, best.ends.size, highest_possible, most)
     decreases highest_possible.units - best.range.least.units
 

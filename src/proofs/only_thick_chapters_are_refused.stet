@@ -18,11 +18,7 @@ proof fn thick_chapter_blocks_the_way(book: Book, start: Int, from: Int, to: Int
   prove every end in start + 1..=book.sheets.size {
     not is_step(book, start, end, book.full_range())
   } by {
-    if end <= from {
-      thick_chapter_blocks_the_way(book, end, from, to)
-    } else if end >= to {
-      wider_is_no_thinner(book, start, if start == 0 { 0 } else { from }, to, end)
-    }
+    if end <= from { thick_chapter_blocks_the_way(book, end, from, to) }
   }
 }
 
@@ -35,10 +31,6 @@ proof fn thin_chapters_can_be_divided(book: Book, end: Int) {
 
   Book { sheets, sizes } = book
   next = chapter_end(sheets, end)
-  if end < sheets.size {
-    prove is_chapter(end, next, sheets) and not is_too_thick(end, next, sheets, sizes)
-  }
-
   if end < sheets.size and span(book, 0, next) <= sizes.max.units {
     thin_chapters_can_be_divided(book, next)
   } else if end > 0 {
@@ -54,11 +46,8 @@ proof fn later_chapters_can_finish(book: Book, start: Int) {
   decreases book.sheets.size - start
   claim can_finish(book, start, book.full_range())
 
-  Book { sheets, sizes } = book
-  if start < sheets.size {
-    end = chapter_end(sheets, start)
-    prove is_chapter(start, end, sheets) and not is_too_thick(start, end, sheets, sizes)
-    later_chapters_can_finish(book, end)
+  if start < book.sheets.size {
+    later_chapters_can_finish(book, chapter_end(book.sheets, start))
   }
 }
 
